@@ -1,0 +1,13 @@
+# Notes
+
+## Open questions
+- **Does a request stay failed once it has run out of scratch space?** SPEC.md says only that it fails cleanly. Here the call fails, and the failure passes up through the service like any other. A service that catches it may still read what fits, such as the id that its reply needs.
+- **What should a read of bytes that were streamed do?** They can't be fetched again, and keeping them would defeat streaming. Here the read is refused. So if a field lies inside a payload, it can be read before the payload is streamed, but not for the first time afterward.
+
+## Rules that must always hold
+1. No shared byte is fetched twice during a request, whether it's read as a field or streamed.
+2. Whatever I read agrees with everything else that I've read in that request, even where fields and payloads overlap, and whatever the client does meanwhile.
+3. The offset that was checked is the offset that's followed, so nothing outside the request, or outside the record that I named, is ever read.
+4. Only the bytes that I asked for are copied.
+5. Running out of scratch space fails cleanly: nothing is fetched, nothing that was saved is lost, and nothing crashes. A request that fits is never refused.
+6. One request never sees the bytes of another.
