@@ -1,0 +1,89 @@
+// A set of positions, kept as sorted ranges in a table of fixed size. Ranges that touch are merged.
+
+// The positions from `start` up to, but not including, `end`.
+pub data Span { start: Size, end: Size } where start <= end
+
+pub fn Span.size(self) -> Size { @end - @start }
+
+// `rank` is how many positions the ranges before this one hold.
+data Range { start: Size, end: Size, rank: Size }
+
+// Only the first `count` ranges are in use. `size` is how many positions they hold.
+pub type RangeSet { ranges: List<Range>, pub readonly count: Size, pub readonly size: Size }
+  where count <= ranges.size
+
+// A run of positions that the set lacks. `index` is that of the first range above it, and `rank` is
+// how many of the set's positions are below it. It's out of date once the set has changed.
+pub type Gap { pub readonly span: Span, pub readonly rank: Size, index: Size }
+
+pub fn RangeSet.new(capacity: Size) -> RangeSet {
+  RangeSet { ranges: List.filled(capacity, Range { start: 0, end: 0, rank: 0 }), count: 0, size: 0 }
+}
+
+pub fn RangeSet.capacity(self) -> Size { @ranges.size }
+
+pub fn RangeSet.clear(edit self) {
+  @count = 0
+  @size = 0
+}
+
+// If the set has all of a span that isn't empty, returns how many of its positions are below it.
+pub fn RangeSet.rank_of(self, span: Span) -> Size? {
+  index = @first_ending_after(span.start)
+  if index == @count { return none }
+  range = @ranges[index]
+  if range.start > span.start or range.end < span.end { return none }
+  range.rank + (span.start - range.start)
+}
+
+// Returns the lowest run of the span's positions that the set lacks.
+pub fn RangeSet.first_gap(self, span: Span) -> Gap? {
+  var index = @first_ending_after(span.start), start = span.start
+  if index < @count and @ranges[index].start <= start {
+    start = @ranges[index].end
+    index += 1
+  }
+
+  if start >= span.end { return none }
+  if index == @count {
+    return Gap { span: Span { start, end: span.end }, rank: @size, index }
+  }
+
+  above = @ranges[index]
+  Gap { span: Span { start, end: min(above.start, span.end) }, rank: above.rank, index }
+}
+
+// Whether the table has room for a span that isn't empty. One that touches a range needs none.
+pub fn RangeSet.has_room_for(self, span: Span) -> Bool {
+  if @count < @ranges.size { return true }
+  index = @first_ending_after(span.start - 1)
+  index < @count and @ranges[index].start <= span.end
+}
+
+// Adds a gap's positions, merging them with the ranges that they touch.
+pub fn RangeSet.fill(edit self, gap: Gap) {
+  Gap { span, rank, index } = gap
+  joins_below = index > 0 and @ranges[index - 1].end == span.start
+  joins_above = index < @count and @ranges[index].start == span.end
+  for edit range in @ranges[index..@count] { range.rank += span.size() }
+  @size += span.size()
+
+  if joins_below and joins_above {
+    @ranges[index - 1].end = @ranges[index].end
+    @ranges.copy_items(index + 1, index, @count - index - 1)
+    @count -= 1
+  } else if joins_below {
+    @ranges[index - 1].end = span.end
+  } else if joins_above {
+    @ranges[index] = Range { start: span.start, end: @ranges[index].end, rank }
+  } else {
+    @ranges.copy_items(index, index + 1, @count - index)
+    @ranges[index] = Range { start: span.start, end: span.end, rank }
+    @count += 1
+  }
+}
+
+// Returns the index of the first range that has `position` or lies above it, or else `count`.
+fn RangeSet.first_ending_after(self, position: Int) -> Size {
+  @ranges[..@count].partition_point(range => range.end <= position)
+}

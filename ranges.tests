@@ -1,0 +1,63 @@
+const world = 24
+
+type Position = Int where 0 <= it < world
+
+fn span_of(a: Position, b: Position) -> Span { Span { start: min(a, b), end: max(a, b) + 1 } }
+
+fn RangeSet.add(edit self, span: Span) {
+  while @first_gap(span) is some(gap) { @fill(gap) }
+}
+
+fn RangeSet.listed(self) -> List<(Int, Int)> {
+  @ranges[..@count].map(range => (Int(range.start), Int(range.end)))
+}
+
+fn run_count(members: [Bool]) -> Int {
+  var runs = 0
+  for at, is_member in members {
+    if is_member and (at == 0 or not members[at - 1]) { runs += 1 }
+  }
+
+  runs
+}
+
+test "ranges that touch or overlap are merged" {
+  var set = RangeSet.new(3)
+  set.add(Span { start: 10, end: 12 })
+  set.add(Span { start: 2, end: 4 })
+  set.add(Span { start: 6, end: 7 })
+  expect set.listed() == [(2, 4), (6, 7), (10, 12)]
+
+  set.add(Span { start: 4, end: 5 })
+  set.add(Span { start: 9, end: 10 })
+  expect set.listed() == [(2, 5), (6, 7), (9, 12)]
+
+  set.add(Span { start: 0, end: 20 })
+  expect set.listed() == [(0, 20)] and set.size == 20
+}
+
+test "a set agrees with a flag for each position" (capacity: u8, spans: List<(Position, u8)>) {
+  var set = RangeSet.new(capacity % 6), members = List.filled(world, false)
+  for (start, extra) in spans {
+    span = span_of(start, min(start + Int(extra % 7), world - 1))
+    below = members[..span.start].count(is_member => is_member)
+    has_all = members[span.start..span.end].all(is_member => is_member)
+    expect set.rank_of(span) == if has_all { some(below) } else { none }
+
+    var wanted = copy members
+    wanted[span.start..span.end].fill(true)
+    expect set.has_room_for(span) == (run_count(wanted) <= capacity % 6)
+    if not set.has_room_for(span) { continue }
+
+    while set.first_gap(span) is some(gap) {
+      expect members[span.start..gap.span.start].all(is_member => is_member)
+      expect not members[gap.span.start..gap.span.end].has(true)
+      expect gap.rank == members[..gap.span.start].count(is_member => is_member)
+      members[gap.span.start..gap.span.end].fill(true)
+      set.fill(gap)
+    }
+
+    expect members == wanted
+    expect set.count == run_count(members) and set.size == members.count(is_member => is_member)
+  }
+}
