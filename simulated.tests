@@ -1,0 +1,27 @@
+fn fetched(at: Size, size: Size) -> List<u8> {
+  var bytes = List.filled(size, u8(0))
+  Memory.fetch(at, edit bytes)
+  bytes
+}
+
+test "an honest client only changes what it's told to" with Memory = Client([1, 2, 3], :honest) {
+  expect fetched(0, 3) == [1, 2, 3] and fetched(1, 2) == [2, 3]
+  Memory.write(1, [9])
+  expect fetched(0, 2) == [1, 9]
+}
+
+test "a second fetch is counted, and gets another value" with Memory = Client([1, 2, 3], :inverts) {
+  expect fetched(0, 2) == [1, 2]
+  expect Memory.bytes_fetched() == 2 and Memory.bytes_fetched_again() == 0
+
+  expect fetched(1, 2) == [253, 3]
+  expect Memory.fetch_counts == [1, 2, 1] and Memory.bytes_fetched_again() == 1
+  expect Memory.as_seen() == [1, 2, 3]
+}
+
+test "a scrambling client changes bytes in the middle of a fetch" {
+  zeros = List.filled(64, u8(0))
+  var client = Client(zeros, :scrambles(7))
+  seen = with Memory = edit client { fetched(0, 64) }
+  expect seen != zeros and seen == client.as_seen()
+}
