@@ -1,6 +1,12 @@
 // Stable views of a request in memory that its sender can still change.
+//
+// A View says where a record is, and a Reader reads it. The Reader saves each byte when it's first
+// used, and answers later reads from the saved copy, so what a service has checked stays true.
 
 pub module
+
+import ./ranges { Span }
+import ./scratch { Scratch }
 
 // The memory that a service shares with its client. Any byte of it may change at any moment, even
 // in the middle of a fetch.
@@ -25,13 +31,111 @@ pub type Limit = bytes | ranges
 
 // A call that fails with one of these has fetched nothing and changed nothing.
 pub type Error =
+  // An offset or a size leads outside its view, or a request lies outside the shared memory.
+  | out_of_bounds
   // The call needs more scratch space than this limit allows.
   | out_of_scratch(Limit)
+  // The view isn't part of the request that's being read. This is the service's own mistake.
+  | wrong_request
 
 Error is Shown {
   fn text(self) -> Text {
     match self {
+      :out_of_bounds => "an offset or a size in the request is out of bounds"
       :out_of_scratch(limit) => "the request needs more scratch space than Limits.{limit.name}"
+      :wrong_request => "the view belongs to another request"
     }
   }
+}
+
+// A part of one request, such as a record, a field or a payload. It holds no bytes, and making one
+// fetches none. Use it only with the Reader that it came from.
+pub type View { span: Span, request_id: u64 }
+
+pub fn View.size(self) -> Size { @span.size() }
+
+// Returns the `size` bytes at offset `at`. Any integers will do, so pass the client's as they are.
+pub fn View.part(self, at: i128, size: i128) -> View fails Error {
+  if not (0 <= at <= @size() and 0 <= size <= @size() - at) { fail :out_of_bounds }
+  start = @span.start + Int(at)
+  View { ..self, span: Span { start, end: start + Int(size) } }
+}
+
+// Returns everything from offset `at` on.
+pub fn View.rest(self, at: i128) -> View fails Error {
+  if not (0 <= at <= @size()) { fail :out_of_bounds }
+  @part(at, @size() - at)
+}
+
+// Reads one request at a time. It can't be copied, since each copy would fetch the same bytes.
+pub unique type Reader { scratch: Scratch, request: View }
+
+// Allocates the scratch space, which every request then reuses.
+pub fn Reader.new(limits: Limits = Limits {}) -> Reader {
+  nothing = View { span: Span { start: 0, end: 0 }, request_id: 0 }
+  Reader { scratch: Scratch.new(limits), request: nothing }
+}
+
+// Begins the request that has `size` bytes at offset `at` of the shared memory, and returns a view
+// of all of it. This ends the previous request, whose views are refused from then on.
+pub fn Reader.begin(edit self, at: i128, size: i128) -> View fails Error uses Memory {
+  memory = View {
+    span: Span { start: 0, end: Memory.size() },
+    request_id: @request.request_id +% 1,
+  }
+
+  @request = memory.part(at, size)
+  @scratch.clear()
+  @request
+}
+
+// How much of each limit this request has used so far.
+pub fn Reader.used(self) -> Limits { @scratch.used() }
+
+// Saves all of a view's bytes, and lends them to `use`.
+pub fn Reader.with_bytes<R: Owned, E>(edit self, view: View, use: fn([u8]) -> R fails E) -> R
+    fails Error | E uses Memory {
+  @scratch.with_saved(@span_of(view), use)
+}
+
+// Saves all of a view's bytes now. That's quicker than fetching a record's fields one by one.
+pub fn Reader.save(edit self, view: View) fails Error uses Memory {
+  @with_bytes(view, _ => {})
+}
+
+// Each of these reads the number at offset `at` of a record, which needn't be aligned.
+
+pub fn Reader.u8(edit self, record: View, at: i128) -> u8 fails Error uses Memory {
+  @with_bytes(record.part(at, 1), bytes => bytes[0])
+}
+
+pub fn Reader.le16(edit self, record: View, at: i128) -> u16 fails Error uses Memory {
+  @with_bytes(record.part(at, 2), bytes => bytes.load_le16(0))
+}
+
+pub fn Reader.le32(edit self, record: View, at: i128) -> u32 fails Error uses Memory {
+  @with_bytes(record.part(at, 4), bytes => bytes.load_le32(0))
+}
+
+pub fn Reader.le64(edit self, record: View, at: i128) -> u64 fails Error uses Memory {
+  @with_bytes(record.part(at, 8), bytes => bytes.load_le64(0))
+}
+
+pub fn Reader.be16(edit self, record: View, at: i128) -> u16 fails Error uses Memory {
+  @with_bytes(record.part(at, 2), bytes => bytes.load_be16(0))
+}
+
+pub fn Reader.be32(edit self, record: View, at: i128) -> u32 fails Error uses Memory {
+  @with_bytes(record.part(at, 4), bytes => bytes.load_be32(0))
+}
+
+pub fn Reader.be64(edit self, record: View, at: i128) -> u64 fails Error uses Memory {
+  @with_bytes(record.part(at, 8), bytes => bytes.load_be64(0))
+}
+
+// Another Reader's view may have the same id, so the bounds are checked too.
+fn Reader.span_of(self, view: View) -> Span fails Error {
+  is_inside = @request.span.start <= view.span.start and view.span.end <= @request.span.end
+  if view.request_id != @request.request_id or not is_inside { fail :wrong_request }
+  view.span
 }

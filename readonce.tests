@@ -1,0 +1,103 @@
+import ./simulated { Client }
+
+// Each byte's value starts out as its position.
+with Memory = Client(List.filled_by(64, at => u8(at)), :inverts)
+
+test "numbers are read at offsets from their record" {
+  var reader = Reader.new()
+  record = reader.begin(8, 32).part(8, 16)
+  expect reader.u8(record, 15) == 0x1f
+  expect reader.le16(record, 1) == 0x1211 and reader.be16(record, 1) == 0x1112
+  expect reader.le32(record, 1) == 0x14131211 and reader.be32(record, 1) == 0x11121314
+  expect reader.le64(record, 1) == 0x1817161514131211
+  expect reader.be64(record, 1) == 0x1112131415161718
+  expect Memory.bytes_fetched() == 9 and Memory.bytes_fetched_again() == 0
+}
+
+test "a length that was checked stays the same when the client changes it" {
+  var reader = Reader.new()
+  request = reader.begin(0, 64)
+  expect reader.u8(request, 4) == 4
+  Memory.write(4, [200])
+  expect reader.u8(request, 4) == 4
+}
+
+test "overlapping fields agree, and a byte that wasn't read yet is still the client's" {
+  var reader = Reader.new()
+  request = reader.begin(0, 64)
+  expect reader.be16(request, 1) == 0x0102
+  Memory.write(0, [0xaa, 0xbb, 0xcc, 0xdd])
+  expect reader.be32(request, 0) == 0xaa0102dd
+  expect reader.with_bytes(request.part(2, 3), bytes => copy bytes) == [0x02, 0xdd, 0x04]
+}
+
+test "a saved record takes one fetch" {
+  var reader = Reader.new()
+  record = reader.begin(0, 64).part(16, 8)
+  expect Memory.fetch never called
+
+  reader.save(record)
+  expect reader.u8(record, 0) == 16 and reader.be16(record, 6) == 0x1617
+  expect Memory.fetch.calls.size == 1 and reader.used() == Limits { bytes: 8, ranges: 1 }
+}
+
+test "a part has to lie inside its view, however large the numbers are" {
+  var reader = Reader.new()
+  view = reader.begin(8, 16)
+  expect view.part(0, 16).size() == 16 and view.part(16, 0).size() == 0
+  expect view.rest(6) == view.part(6, 10) and view.rest(16).size() == 0
+
+  bad: i128 = each(-1, 17, 1 << 64, (1 << 64) - 1, i128.max_value(), i128.min_value())
+  expect view.part(bad, 0) fails :out_of_bounds
+  expect view.part(0, bad) fails :out_of_bounds
+  expect view.part(bad, bad) fails :out_of_bounds
+  expect view.rest(bad) fails :out_of_bounds
+  expect view.part(9, 8) fails :out_of_bounds
+}
+
+test "a field can't leave its record, even for bytes that are saved" {
+  var reader = Reader.new()
+  request = reader.begin(0, 64)
+  reader.save(request)
+  expect reader.le32(request.part(8, 8), each(-1, 5, 8)) fails :out_of_bounds
+}
+
+test "a request has to lie inside the shared memory, and a bad one changes nothing" {
+  var reader = Reader.new()
+  request = reader.begin(60, 4)
+  expect reader.u8(request, 0) == 60
+  expect reader.begin(60, 5) fails :out_of_bounds
+  expect reader.begin(-1, 2) fails :out_of_bounds
+  expect reader.u8(request, 0) == 60
+}
+
+test "a new request gets new bytes, and refuses the old views" {
+  var reader = Reader.new()
+  first = reader.begin(0, 8)
+  expect reader.u8(first, 3) == 3
+  Memory.write(3, [99])
+
+  second = reader.begin(0, 8)
+  expect reader.used() == Limits { bytes: 0, ranges: 0 }
+  expect reader.u8(second, 3) == 99
+  expect reader.u8(first, 3) fails :wrong_request
+}
+
+test "another reader's view can't lead outside the request" {
+  var reader = Reader.new(), other = Reader.new()
+  _ = reader.begin(8, 8)
+  expect reader.save(other.begin(each(7, 9), 8)) fails :wrong_request
+  expect Memory.fetch never called
+}
+
+test "running out of scratch space names the limit, and the next request starts afresh" {
+  var reader = Reader.new(Limits { bytes: 4 })
+  request = reader.begin(0, 64)
+  expect reader.le16(request, 0) == 0x0100
+  expect reader.le32(request, 2) fails :out_of_scratch(:bytes)
+  expect "{Error.out_of_scratch(:bytes)}"
+    == "the request needs more scratch space than Limits.bytes"
+
+  next = reader.begin(0, 64)
+  expect reader.le32(next, 2) == 0x05040302
+}
