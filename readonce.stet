@@ -29,7 +29,8 @@ pub data Limits {
 // Names a field of Limits.
 pub type Limit = bytes | ranges
 
-// A call that fails with one of these has fetched nothing and changed nothing.
+// A call that fails with one of these has fetched nothing and changed nothing, except that `follow`
+// may have saved its link's fields.
 pub type Error =
   // An offset or a size leads outside its view, or a request lies outside the shared memory.
   | out_of_bounds
@@ -131,6 +132,42 @@ pub fn Reader.be32(edit self, record: View, at: i128) -> u32 fails Error uses Me
 
 pub fn Reader.be64(edit self, record: View, at: i128) -> u64 fails Error uses Memory {
   @with_bytes(record.part(at, 8), bytes => bytes.load_be64(0))
+}
+
+// Where a Link gets a number. All but `fixed` hold the offset of a field in the record.
+pub type Field =
+  | fixed(Size)
+  | u8(Size)
+  | le16(Size)
+  | le32(Size)
+  | le64(Size)
+  | be16(Size)
+  | be32(Size)
+  | be64(Size)
+
+// How a record points to other bytes: `count` items of `item_size` bytes each, at `offset`.
+pub data Link { offset: Field, count: Field, item_size: Size = 1 }
+
+// Returns the part of `base` that a record's link points to, without fetching it. The offset counts
+// from the start of `base`, which is usually the request or the record itself.
+pub fn Reader.follow(edit self, record: View, link: Link, base: View) -> View fails Error
+    uses Memory {
+  offset = @field(record, link.offset)
+  count = @field(record, link.count)
+  base.part(offset, i128(count) * link.item_size)
+}
+
+fn Reader.field(edit self, record: View, field: Field) -> u64 fails Error {
+  match field {
+    :fixed(number) => u64(number)
+    :u8(at) => @u8(record, at)
+    :le16(at) => @le16(record, at)
+    :le32(at) => @le32(record, at)
+    :le64(at) => @le64(record, at)
+    :be16(at) => @be16(record, at)
+    :be32(at) => @be32(record, at)
+    :be64(at) => @be64(record, at)
+  }
 }
 
 // Another Reader's view may have the same id, so the bounds are checked too.

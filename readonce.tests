@@ -101,3 +101,51 @@ test "running out of scratch space names the limit, and the next request starts 
   next = reader.begin(0, 64)
   expect reader.le32(next, 2) == 0x05040302
 }
+
+const name_link = Link { offset: :u8(0), count: :le16(1) }
+
+test "a link leads to the same place each time, whatever the client does to it" {
+  var reader = Reader.new()
+  Memory.write(8, [20, 3, 0])
+  request = reader.begin(8, 32)
+  name = reader.follow(request, name_link, request)
+  expect name == request.part(20, 3) and Memory.bytes_fetched() == 3
+
+  Memory.write(8, [255, 255, 255])
+  expect reader.follow(request, name_link, request) == name
+  expect reader.with_bytes(name, bytes => copy bytes) == [28, 29, 30]
+}
+
+test "a link is counted from its base, and can't leave it" {
+  var reader = Reader.new()
+  Memory.write(0, [2, 4, 0])
+  request = reader.begin(0, 64)
+  expect reader.follow(request, name_link, request.part(10, 6)) == request.part(12, 4)
+  expect reader.follow(request, name_link, request.part(10, 5)) fails :out_of_bounds
+}
+
+test "a link may point at itself" {
+  var reader = Reader.new()
+  Memory.write(0, [0, 3, 0])
+  request = reader.begin(0, 64)
+  target = reader.follow(request, name_link, request)
+  expect reader.with_bytes(target, bytes => copy bytes) == [0, 3, 0]
+}
+
+test "a link's fields may have any width and byte order" {
+  var reader = Reader.new()
+  Memory.write(0, [0, 0, 0, 0, 0, 0, 0, 5, 0, 0, 0, 0, 0, 0, 0])
+  request = reader.begin(0, 64)
+  five: Field = each(:fixed(5), :u8(7), :le16(7), :le32(7), :le64(7), :be16(6), :be32(4), :be64(0))
+  link = Link { offset: five, count: five, item_size: 8 }
+  expect reader.follow(request, link, request) == request.part(5, 40)
+}
+
+test "a link whose end or size would wrap around is out of bounds" {
+  var reader = Reader.new()
+  (offset, count) = each((u64.max_value() - 7, u64(2)), (u64(0), u64(1) << 61))
+  Memory.write(0, concat([offset.le_bytes(), count.le_bytes()]))
+  request = reader.begin(0, 64)
+  link = Link { offset: :le64(0), count: :le64(8), item_size: 8 }
+  expect reader.follow(request, link, request) fails :out_of_bounds
+}
