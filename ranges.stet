@@ -53,11 +53,22 @@ pub fn RangeSet.first_gap(self, span: Span) -> Gap? {
   Gap { span: Span { start, end: min(above.start, span.end) }, rank: above.rank, index }
 }
 
+// Whether the set has any position of a span that isn't empty.
+pub fn RangeSet.overlaps(self, span: Span) -> Bool {
+  index = @first_ending_after(span.start)
+  index < @count and @ranges[index].start < span.end
+}
+
 // Whether the table has room for a span that isn't empty. One that touches a range needs none.
 pub fn RangeSet.has_room_for(self, span: Span) -> Bool {
   if @count < @ranges.size { return true }
   index = @first_ending_after(span.start - 1)
   index < @count and @ranges[index].start <= span.end
+}
+
+// Adds a span that the table has room for.
+pub fn RangeSet.add(edit self, span: Span) {
+  while @first_gap(span) is some(gap) { @fill(gap) }
 }
 
 // Adds a gap's positions, merging them with the ranges that they touch.

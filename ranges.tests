@@ -4,10 +4,6 @@ type Position = Int where 0 <= it < world
 
 fn span_of(a: Position, b: Position) -> Span { Span { start: min(a, b), end: max(a, b) + 1 } }
 
-fn RangeSet.add(edit self, span: Span) {
-  while @first_gap(span) is some(gap) { @fill(gap) }
-}
-
 fn RangeSet.listed(self) -> List<(Int, Int)> {
   @ranges[..@count].map(range => (Int(range.start), Int(range.end)))
 }
@@ -43,6 +39,7 @@ test "a set agrees with a flag for each position" (capacity: u8, spans: List<(Po
     below = members[..span.start].count(is_member => is_member)
     has_all = members[span.start..span.end].all(is_member => is_member)
     expect set.rank_of(span) == if has_all { some(below) } else { none }
+    expect set.overlaps(span) == members[span.start..span.end].has(true)
 
     var wanted = copy members
     wanted[span.start..span.end].fill(true)

@@ -24,10 +24,12 @@ pub data Limits {
   bytes: Size = 4096,
   // How many separate ranges those may form. Ranges that touch or overlap count as one.
   ranges: Size = 64,
+  // How many separate payloads may be streamed. Here too, those that touch count as one.
+  payloads: Size = 16,
 }
 
 // Names a field of Limits.
-pub type Limit = bytes | ranges
+pub type Limit = bytes | ranges | payloads
 
 // A call that fails with one of these has fetched nothing and changed nothing, except that `follow`
 // may have saved its link's fields.
@@ -36,6 +38,10 @@ pub type Error =
   | out_of_bounds
   // The call needs more scratch space than this limit allows.
   | out_of_scratch(Limit)
+  // The call needs a byte that was streamed without being saved, and so can't be had again.
+  | already_streamed
+  // A payload is larger than the place that it was to be streamed into.
+  | too_large
   // The view isn't part of the request that's being read. This is the service's own mistake.
   | wrong_request
 
@@ -44,6 +50,8 @@ Error is Shown {
     match self {
       :out_of_bounds => "an offset or a size in the request is out of bounds"
       :out_of_scratch(limit) => "the request needs more scratch space than Limits.{limit.name}"
+      :already_streamed => "the request uses bytes of a payload that has already been streamed"
+      :too_large => "a payload is larger than its destination"
       :wrong_request => "the view belongs to another request"
     }
   }
@@ -167,6 +175,26 @@ fn Reader.field(edit self, record: View, field: Field) -> u64 fails Error {
     :be16(at) => @be16(record, at)
     :be32(at) => @be32(record, at)
     :be64(at) => @be64(record, at)
+  }
+}
+
+// Passes a payload to `sink` in order, in chunks that fill `buffer`, without saving it. Bytes that
+// are already saved come from the saved copy, and stay readable. The others can't be read again in
+// this request, even if `sink` fails before it gets them.
+pub fn Reader.stream<E>(edit self, payload: View, edit buffer: [u8], sink: fn([u8]) fails E)
+    fails Error | E uses Memory {
+  require buffer.size > 0
+
+  @scratch.stream(@span_of(payload), edit buffer, sink)
+}
+
+// Streams a payload straight into the start of `destination`, with no buffer between them.
+pub fn Reader.stream_into(edit self, payload: View, edit destination: [u8]) fails Error
+    uses Memory {
+  span = @span_of(payload)
+  if span.size() > destination.size { fail :too_large }
+  if span.size() > 0 {
+    @scratch.stream(span, edit destination, _ => {})
   }
 }
 

@@ -38,7 +38,8 @@ test "a saved record takes one fetch" {
 
   reader.save(record)
   expect reader.u8(record, 0) == 16 and reader.be16(record, 6) == 0x1617
-  expect Memory.fetch.calls.size == 1 and reader.used() == Limits { bytes: 8, ranges: 1 }
+  expect Memory.fetch.calls.size == 1
+    and reader.used() == Limits { bytes: 8, ranges: 1, payloads: 0 }
 }
 
 test "a part has to lie inside its view, however large the numbers are" {
@@ -78,7 +79,7 @@ test "a new request gets new bytes, and refuses the old views" {
   Memory.write(3, [99])
 
   second = reader.begin(0, 8)
-  expect reader.used() == Limits { bytes: 0, ranges: 0 }
+  expect reader.used() == Limits { bytes: 0, ranges: 0, payloads: 0 }
   expect reader.u8(second, 3) == 99
   expect reader.u8(first, 3) fails :wrong_request
 }
@@ -148,4 +149,73 @@ test "a link whose end or size would wrap around is out of bounds" {
   request = reader.begin(0, 64)
   link = Link { offset: :le64(0), count: :le64(8), item_size: 8 }
   expect reader.follow(request, link, request) fails :out_of_bounds
+}
+
+fn Reader.chunks(edit self, payload: View, chunk_size: Size) -> List<List<u8>> {
+  var buffer = List.filled(chunk_size, u8(0)), chunks = List<List<u8>>()
+  @stream(payload, edit buffer, chunk => chunks.push(copy chunk))
+  chunks
+}
+
+test "a payload is streamed in order, and needs no room for its bytes" {
+  var reader = Reader.new(Limits { bytes: 0, ranges: 0 })
+  payload = reader.begin(10, 7)
+  expect reader.chunks(payload, 3) == [[10, 11, 12], [13, 14, 15], [16]]
+  expect Memory.bytes_fetched() == 7 and Memory.bytes_fetched_again() == 0
+}
+
+test "a payload agrees with the fields inside it, which stay readable" {
+  var reader = Reader.new()
+  request = reader.begin(0, 64)
+  expect reader.be16(request, 1) == 0x0102 and reader.be16(request, 4) == 0x0405
+  expect reader.be16(request, 7) == 0x0708
+
+  expect reader.chunks(request.part(2, 6), each(1..8)).flatten() == [2, 3, 4, 5, 6, 7]
+  expect reader.be16(request, 4) == 0x0405
+  expect reader.be32(request, 7) == 0x0708090a
+  expect Memory.bytes_fetched() == 10 and Memory.bytes_fetched_again() == 0
+}
+
+test "a streamed byte can't be read or streamed again until the next request" {
+  var reader = Reader.new()
+  request = reader.begin(0, 64)
+  _ = reader.chunks(request.part(8, 8), 8)
+  expect reader.le16(request, each(7, 10, 15)) fails :already_streamed
+  expect reader.chunks(request.part(each(1, 8, 15), 8), 2) fails :already_streamed
+  expect Memory.fetch.calls.size == 1
+  expect reader.u8(request, 7) == 7 and reader.u8(request, 16) == 16
+
+  next = reader.begin(0, 64)
+  expect reader.u8(next, 8) == ~u8(8)
+}
+
+test "payloads that touch share one entry, and one too many is refused" {
+  var reader = Reader.new(Limits { payloads: 1 })
+  request = reader.begin(0, 64)
+  for at in [8, 12, 4] { _ = reader.chunks(request.part(at, 4), 4) }
+  expect reader.chunks(request.part(17, 4), 4) fails :out_of_scratch(:payloads)
+  expect reader.chunks(request.part(17, 0), 4).is_empty()
+  expect reader.u8(request, 17) == 17
+}
+
+type DiskFull {}
+
+test "a sink that fails stops the stream, which can't be started again" {
+  var reader = Reader.new(), buffer = [u8(0); 4]
+  payload = reader.begin(0, 64)
+  expect reader.stream(payload, edit buffer, _ => fail DiskFull {}) fails DiskFull {}
+  expect reader.chunks(payload, 4) fails :already_streamed
+  expect reader.u8(payload, 63) fails :already_streamed
+  expect Memory.bytes_fetched() == 4
+}
+
+test "a payload goes straight into a destination that it fits" {
+  var reader = Reader.new(), destination = [u8(99); 4]
+  request = reader.begin(0, 64)
+  expect reader.stream_into(request.part(8, 5), edit destination) fails :too_large
+  reader.stream_into(request.part(8, 0), edit destination[..0])
+  expect Memory.fetch never called
+
+  reader.stream_into(request.part(8, 3), edit destination)
+  expect destination == [8, 9, 10, 99] and Memory.fetch.calls.size == 1
 }

@@ -18,10 +18,10 @@ test "a second read is answered from the saved copy" {
 test "a read across saved ranges fetches only the gaps, and merges them all" {
   var scratch = Scratch.new(Limits {})
   expect scratch.text(14, 16) == "ef" and scratch.text(6, 8) == "67" and scratch.text(2, 4) == "23"
-  expect scratch.used() == Limits { bytes: 6, ranges: 3 }
+  expect scratch.used() == Limits { bytes: 6, ranges: 3, payloads: 0 }
 
   expect scratch.text(1, 10) == "123456789"
-  expect scratch.used() == Limits { bytes: 11, ranges: 2 }
+  expect scratch.used() == Limits { bytes: 11, ranges: 2, payloads: 0 }
   expect scratch.text(14, 16) == "ef"
   expect fetches() == [14, 6, 2, 1, 4, 8] and Memory.bytes_fetched_again() == 0
 }
