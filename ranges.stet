@@ -20,8 +20,6 @@ pub fn RangeSet.new(capacity: Size) -> RangeSet {
   RangeSet { ranges: List.filled(capacity, Range { start: 0, end: 0, rank: 0 }), count: 0, size: 0 }
 }
 
-pub fn RangeSet.capacity(self) -> Size { @ranges.size }
-
 pub fn RangeSet.clear(edit self) {
   @count = 0
   @size = 0
