@@ -1,0 +1,118 @@
+// Times typical requests, bulk payloads, and the orders of reads that cost the most.
+
+import random
+import readonce { Limits, Link, Memory, Reader }
+import extra/timing
+
+// Memory that nobody changes, so that only the Reader is timed.
+type Quiet { bytes: List<u8> }
+
+Quiet is Memory {
+  fn size(self) -> Size { @bytes.size }
+  fn fetch(self, at: Size, edit into: [u8]) { into.copy_from(@bytes[at..at + into.size]) }
+}
+
+const request_size = 64 * 1024
+const request_count = 4096
+const entry_count = 32
+const entry_link = Link { offset: :le32(0), count: :le32(4) }
+
+// Each request starts with a table of links to names of 24 bytes.
+fn requests() -> List<u8> {
+  var request = List<u8>()
+  for entry in 0..entry_count {
+    request.put_le32(u32(1024 + 32 * entry))
+    request.put_le32(24)
+  }
+
+  request.grow_to(request_size, 1)
+  request.repeat(request_count)
+}
+
+fn read_fields(edit reader: Reader, at: Int, passes: Int) -> Int {
+  request = reader.begin(at, request_size)
+  var total = 0
+  for _ in 0..passes {
+    for field in 0..8 { total += reader.le32(request, 4 * field) }
+  }
+
+  total
+}
+
+fn follow_links(edit reader: Reader, at: Int, saves_table: Bool) -> Int {
+  request = reader.begin(at, request_size)
+  entries = request.part(0, 8 * entry_count)
+  if saves_table { reader.save(entries) }
+
+  var total = 0
+  for entry in 0..entry_count {
+    name = reader.follow(entries.part(8 * entry, 8), entry_link, request)
+    total += reader.with_bytes(name, bytes => Int(bytes[0]))
+  }
+
+  total
+}
+
+fn read_bytes(edit reader: Reader, at: Int, order: [Int]) -> Int {
+  request = reader.begin(at, request_size)
+  order.sum(offset => Int(reader.u8(request, offset)))
+}
+
+fn stream_all(edit reader: Reader, edit buffer: [u8]) -> Int {
+  var total = 0
+  reader.stream(reader.begin(0, Memory.size()), edit buffer, chunk => total += chunk[0])
+  total
+}
+
+fn copy_all(edit buffer: [u8]) -> Int {
+  var total = 0
+  for at in 0..Memory.size() by request_size {
+    Memory.fetch(at, edit buffer)
+    total += buffer[0]
+  }
+
+  total
+}
+
+fn shuffled(count: Size) -> List<Int> {
+  var order = List.filled_by(count, offset => offset), rng = random.new(1)
+  rng.shuffle(edit order)
+  order
+}
+
+fn main() {
+  starts = timing.inputs(List.filled_by(16, number => number * request_size))
+  backward = List.filled_by(4096, offset => 4095 - offset)
+  scattered = shuffled(request_size)
+  var buffer = List.filled(request_size, u8(0))
+  var reader = Reader.new()
+  var large = Reader.new(Limits { bytes: request_size, ranges: request_size })
+
+  report = with Memory = Quiet { bytes: requests() } {
+    timing.run((edit bench) => {
+      bench.time("8 fields", starts, at => read_fields(edit reader, at, 1))
+      bench.time("8 fields, 10 times each", starts, at => read_fields(edit reader, at, 10))
+      bench.time("32 links", starts, at => follow_links(edit reader, at, false))
+      bench.time("32 links, table saved first", starts, at => follow_links(edit reader, at, true))
+      bench.time("copying a 64 KiB request", starts, at => {
+        Memory.fetch(at, edit buffer)
+        buffer[0]
+      })
+
+      bench.time("streaming 256 MiB", starts, _ => stream_all(edit reader, edit buffer))
+      bench.time("copying 256 MiB", starts, _ => copy_all(edit buffer))
+      bench.time(
+        "4 KiB, a byte at a time, backward",
+        starts,
+        at => read_bytes(edit reader, at, backward),
+      )
+      bench.time(
+        "64 KiB, a byte at a time, shuffled",
+        starts,
+        at => read_bytes(edit large, at, scattered),
+      )
+    })
+  }
+
+  Console.print(report.text())
+}
