@@ -5,6 +5,15 @@ pub data Span { start: Size, end: Size } where start <= end
 
 pub fn Span.size(self) -> Size { @end - @start }
 
+pub fn Span.is_empty(self) -> Bool { @start == @end }
+
+// Returns what's left of this span above one of its parts.
+pub fn Span.after(self, part: Span) -> Span {
+  require part.end <= @end
+
+  Span { start: part.end, end: @end }
+}
+
 // `rank` is how many positions the ranges before this one hold.
 data Range { start: Size, end: Size, rank: Size }
 
@@ -25,24 +34,21 @@ pub fn RangeSet.clear(edit self) {
   @size = 0
 }
 
-// If the set has all of a span that isn't empty, returns how many of its positions are below it.
-pub fn RangeSet.rank_of(self, span: Span) -> Size? {
-  index = @first_ending_after(span.start)
-  if index == @count { return none }
-  range = @ranges[index]
-  if range.start > span.start or range.end < span.end { return none }
-  range.rank + (span.start - range.start)
-}
-
-// Returns the lowest run of the span's positions that the set lacks.
-pub fn RangeSet.first_gap(self, span: Span) -> Gap? {
+// Returns the lowest run of the span's positions that the set lacks. If it lacks none, the gap is
+// an empty one at the span's end.
+pub inline fn RangeSet.first_gap(self, span: Span) -> Gap {
   var index = @first_ending_after(span.start), start = span.start
   if index < @count and @ranges[index].start <= start {
-    start = @ranges[index].end
+    range = @ranges[index]
     index += 1
+    if span.end <= range.end {
+      rank = range.rank + (span.end - range.start)
+      return Gap { span: Span { start: span.end, end: span.end }, rank, index }
+    }
+
+    start = range.end
   }
 
-  if start >= span.end { return none }
   if index == @count {
     return Gap { span: Span { start, end: span.end }, rank: @size, index }
   }
@@ -52,13 +58,13 @@ pub fn RangeSet.first_gap(self, span: Span) -> Gap? {
 }
 
 // Whether the set has any position of a span that isn't empty.
-pub fn RangeSet.overlaps(self, span: Span) -> Bool {
+pub inline fn RangeSet.overlaps(self, span: Span) -> Bool {
   index = @first_ending_after(span.start)
   index < @count and @ranges[index].start < span.end
 }
 
 // Whether the table has room for a span that isn't empty. One that touches a range needs none.
-pub fn RangeSet.has_room_for(self, span: Span) -> Bool {
+pub inline fn RangeSet.has_room_for(self, span: Span) -> Bool {
   if @count < @ranges.size { return true }
   index = @first_ending_after(span.start - 1)
   index < @count and @ranges[index].start <= span.end
@@ -66,11 +72,16 @@ pub fn RangeSet.has_room_for(self, span: Span) -> Bool {
 
 // Adds a span that the table has room for.
 pub fn RangeSet.add(edit self, span: Span) {
-  while @first_gap(span) is some(gap) { @fill(gap) }
+  var rest = span
+  while not rest.is_empty() {
+    gap = @first_gap(rest)
+    if not gap.span.is_empty() { @fill(gap) }
+    rest = rest.after(gap.span)
+  }
 }
 
-// Adds a gap's positions, merging them with the ranges that they touch.
-pub fn RangeSet.fill(edit self, gap: Gap) {
+// Adds a gap that isn't empty, merging it with the ranges that it touches.
+pub inline fn RangeSet.fill(edit self, gap: Gap) {
   Gap { span, rank, index } = gap
   joins_below = index > 0 and @ranges[index - 1].end == span.start
   joins_above = index < @count and @ranges[index].start == span.end
@@ -93,6 +104,8 @@ pub fn RangeSet.fill(edit self, gap: Gap) {
 }
 
 // Returns the index of the first range that has `position` or lies above it, or else `count`.
-fn RangeSet.first_ending_after(self, position: Int) -> Size {
-  @ranges[..@count].partition_point(range => range.end <= position)
+inline fn RangeSet.first_ending_after(self, position: Int) -> Size {
+  // Requests are mostly read from front to back, which needs no search.
+  if @count == 0 or @ranges[@count - 1].end <= position { return @count }
+  @ranges[..@count - 1].partition_point(range => range.end <= position)
 }

@@ -36,9 +36,8 @@ test "a set agrees with a flag for each position" (capacity: u8, spans: List<(Po
   var set = RangeSet.new(capacity % 6), members = List.filled(world, false)
   for (start, extra) in spans {
     span = span_of(start, min(start + Int(extra % 7), world - 1))
-    below = members[..span.start].count(is_member => is_member)
     has_all = members[span.start..span.end].all(is_member => is_member)
-    expect set.rank_of(span) == if has_all { some(below) } else { none }
+    expect set.first_gap(span).span.is_empty() == has_all
     expect set.overlaps(span) == members[span.start..span.end].has(true)
 
     var wanted = copy members
@@ -46,10 +45,12 @@ test "a set agrees with a flag for each position" (capacity: u8, spans: List<(Po
     expect set.has_room_for(span) == (run_count(wanted) <= capacity % 6)
     if not set.has_room_for(span) { continue }
 
-    while set.first_gap(span) is some(gap) {
+    loop {
+      gap = set.first_gap(span)
       expect members[span.start..gap.span.start].all(is_member => is_member)
       expect not members[gap.span.start..gap.span.end].has(true)
       expect gap.rank == members[..gap.span.start].count(is_member => is_member)
+      if gap.span.is_empty() { break }
       members[gap.span.start..gap.span.end].fill(true)
       set.fill(gap)
     }

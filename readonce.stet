@@ -64,7 +64,7 @@ pub type View { span: Span, request_id: u64 }
 pub fn View.size(self) -> Size { @span.size() }
 
 // Returns the `size` bytes at offset `at`. Any integers will do, so pass the client's as they are.
-pub fn View.part(self, at: i128, size: i128) -> View fails Error {
+pub inline fn View.part(self, at: i128, size: i128) -> View fails Error {
   if not (0 <= at <= @size() and 0 <= size <= @size() - at) { fail :out_of_bounds }
   start = @span.start + Int(at)
   View { ..self, span: Span { start, end: start + Int(size) } }
@@ -102,7 +102,7 @@ pub fn Reader.begin(edit self, at: i128, size: i128) -> View fails Error uses Me
 pub fn Reader.used(self) -> Limits { @scratch.used() }
 
 // Saves all of a view's bytes, and lends them to `use`.
-pub fn Reader.with_bytes<R: Owned, E>(edit self, view: View, use: fn([u8]) -> R fails E) -> R
+pub inline fn Reader.with_bytes<R: Owned, E>(edit self, view: View, use: fn([u8]) -> R fails E) -> R
     fails Error | E uses Memory {
   @scratch.with_saved(@span_of(view), use)
 }
@@ -114,31 +114,31 @@ pub fn Reader.save(edit self, view: View) fails Error uses Memory {
 
 // Each of these reads the number at offset `at` of a record, which needn't be aligned.
 
-pub fn Reader.u8(edit self, record: View, at: i128) -> u8 fails Error uses Memory {
+pub inline fn Reader.u8(edit self, record: View, at: i128) -> u8 fails Error uses Memory {
   @with_bytes(record.part(at, 1), bytes => bytes[0])
 }
 
-pub fn Reader.le16(edit self, record: View, at: i128) -> u16 fails Error uses Memory {
+pub inline fn Reader.le16(edit self, record: View, at: i128) -> u16 fails Error uses Memory {
   @with_bytes(record.part(at, 2), bytes => bytes.load_le16(0))
 }
 
-pub fn Reader.le32(edit self, record: View, at: i128) -> u32 fails Error uses Memory {
+pub inline fn Reader.le32(edit self, record: View, at: i128) -> u32 fails Error uses Memory {
   @with_bytes(record.part(at, 4), bytes => bytes.load_le32(0))
 }
 
-pub fn Reader.le64(edit self, record: View, at: i128) -> u64 fails Error uses Memory {
+pub inline fn Reader.le64(edit self, record: View, at: i128) -> u64 fails Error uses Memory {
   @with_bytes(record.part(at, 8), bytes => bytes.load_le64(0))
 }
 
-pub fn Reader.be16(edit self, record: View, at: i128) -> u16 fails Error uses Memory {
+pub inline fn Reader.be16(edit self, record: View, at: i128) -> u16 fails Error uses Memory {
   @with_bytes(record.part(at, 2), bytes => bytes.load_be16(0))
 }
 
-pub fn Reader.be32(edit self, record: View, at: i128) -> u32 fails Error uses Memory {
+pub inline fn Reader.be32(edit self, record: View, at: i128) -> u32 fails Error uses Memory {
   @with_bytes(record.part(at, 4), bytes => bytes.load_be32(0))
 }
 
-pub fn Reader.be64(edit self, record: View, at: i128) -> u64 fails Error uses Memory {
+pub inline fn Reader.be64(edit self, record: View, at: i128) -> u64 fails Error uses Memory {
   @with_bytes(record.part(at, 8), bytes => bytes.load_be64(0))
 }
 
@@ -158,14 +158,14 @@ pub data Link { offset: Field, count: Field, item_size: Size = 1 }
 
 // Returns the part of `base` that a record's link points to, without fetching it. The offset counts
 // from the start of `base`, which is usually the request or the record itself.
-pub fn Reader.follow(edit self, record: View, link: Link, base: View) -> View fails Error
+pub inline fn Reader.follow(edit self, record: View, link: Link, base: View) -> View fails Error
     uses Memory {
   offset = @field(record, link.offset)
   count = @field(record, link.count)
   base.part(offset, i128(count) * link.item_size)
 }
 
-fn Reader.field(edit self, record: View, field: Field) -> u64 fails Error {
+inline fn Reader.field(edit self, record: View, field: Field) -> u64 fails Error {
   match field {
     :fixed(number) => u64(number)
     :u8(at) => @u8(record, at)
@@ -199,7 +199,7 @@ pub fn Reader.stream_into(edit self, payload: View, edit destination: [u8]) fail
 }
 
 // Another Reader's view may have the same id, so the bounds are checked too.
-fn Reader.span_of(self, view: View) -> Span fails Error {
+inline fn Reader.span_of(self, view: View) -> Span fails Error {
   is_inside = @request.span.start <= view.span.start and view.span.end <= @request.span.end
   if view.request_id != @request.request_id or not is_inside { fail :wrong_request }
   view.span

@@ -1,6 +1,6 @@
 // The record of what one request has fetched. Only this module fetches shared bytes.
 
-import ./ranges { RangeSet, Span }
+import ./ranges { Gap, RangeSet, Span }
 import ./readonce { Error, Limits, Memory }
 
 // `bytes` has the saved bytes in the order of their positions, with no space between them. So a
@@ -28,34 +28,63 @@ pub fn Scratch.used(self) -> Limits {
 }
 
 // Fetches those of a span's bytes that aren't saved yet, and lends all of them to `use`.
-pub fn Scratch.with_saved<R: Owned, E>(edit self, span: Span, use: fn([u8]) -> R fails E) -> R {
-  rank = if span.size() == 0 { 0 } else { @save(span) }
+pub inline fn Scratch.with_saved<R: Owned, E>(
+  edit self,
+  span: Span,
+  use: fn([u8]) -> R fails E,
+) -> R {
+  rank = @save(span)
   use(@bytes[rank..rank + span.size()])
 }
 
-// Saves a span that isn't empty, and returns where it starts in `bytes`.
-fn Scratch.save(edit self, span: Span) -> Size {
-  if @saved.rank_of(span) is some(rank) { return rank }
+// Saves a span, and returns where it starts in `bytes`.
+inline fn Scratch.save(edit self, span: Span) -> Size {
+  gap = @saved.first_gap(span)
+  if gap.span.is_empty() { return gap.rank - span.size() }
 
-  // All of the span is checked before any of it is fetched, so that a failure changes nothing.
-  if @count_missing(span) > @bytes.size - @saved.size { fail Error.out_of_scratch(:bytes) }
-  if not @saved.has_room_for(span) { fail Error.out_of_scratch(:ranges) }
-
-  while @saved.first_gap(span) is some(gap) {
-    end = gap.rank + gap.span.size()
-    @bytes.copy_items(gap.rank, end, @saved.size - gap.rank)
-    Memory.fetch(gap.span.start, edit @bytes[gap.rank..end])
-    @saved.fill(gap)
+  if gap.span == span {
+    // This is the usual first read, which needs no loop.
+    if @streamed.overlaps(span) { fail Error.already_streamed }
+    @check_room(span, span.size())
+    @fetch_gap(gap, span.size())
+    return gap.rank
   }
 
-  @saved.rank_of(span) else panic("a span with no gaps is saved")
+  @save_gaps(span)
+  gap.rank - (gap.span.start - span.start)
+}
+
+fn Scratch.save_gaps(edit self, span: Span) {
+  // All of the span is checked before any of it is fetched, so that a failure changes nothing.
+  @check_room(span, @count_missing(span))
+
+  var rest = span
+  while not rest.is_empty() {
+    gap = @saved.first_gap(rest)
+    if not gap.span.is_empty() { @fetch_gap(gap, gap.span.size()) }
+    rest = rest.after(gap.span)
+  }
+}
+
+inline fn Scratch.check_room(self, span: Span, missing: Size) {
+  if missing > @bytes.size - @saved.size { fail Error.out_of_scratch(:bytes) }
+  if not @saved.has_room_for(span) { fail Error.out_of_scratch(:ranges) }
+}
+
+// Moves the saved bytes that lie above a gap out of its way, and fetches it into its place.
+// `size` is the gap's, and is passed apart from it so that it can be a constant.
+inline fn Scratch.fetch_gap(edit self, gap: Gap, size: Size) {
+  end = gap.rank + size
+  if gap.rank < @saved.size { @bytes.copy_items(gap.rank, end, @saved.size - gap.rank) }
+  Memory.fetch(gap.span.start, edit @bytes[gap.rank..end])
+  @saved.fill(gap)
 }
 
 // Passes a span to `sink` a buffer at a time, and records that its unsaved bytes are gone.
 pub fn Scratch.stream<E>(edit self, span: Span, edit buffer: [u8], sink: fn([u8]) fails E) {
   require buffer.size > 0
 
-  if span.size() == 0 { return }
+  if span.is_empty() { return }
   _ = @count_missing(span)
   if not @streamed.has_room_for(span) { fail Error.out_of_scratch(:payloads) }
 
@@ -75,27 +104,28 @@ pub fn Scratch.stream<E>(edit self, span: Span, edit buffer: [u8], sink: fn([u8]
 fn Scratch.gather(self, span: Span, edit out: [u8]) {
   require out.size == span.size()
 
-  var done = span.start
-  while @saved.first_gap(Span { start: done, end: span.end }) is some(gap) {
-    saved_below = @bytes[gap.rank - (gap.span.start - done)..gap.rank]
-    out[done - span.start..gap.span.start - span.start].copy_from(saved_below)
-    Memory.fetch(gap.span.start, edit out[gap.span.start - span.start..gap.span.end - span.start])
-    done = gap.span.end
-  }
+  var rest = span
+  while not rest.is_empty() {
+    gap = @saved.first_gap(rest)
+    edit unfilled = out[rest.start - span.start..]
+    saved_size = gap.span.start - rest.start
+    unfilled[..saved_size].copy_from(@bytes[gap.rank - saved_size..gap.rank])
+    if not gap.span.is_empty() {
+      Memory.fetch(gap.span.start, edit unfilled[saved_size..saved_size + gap.span.size()])
+    }
 
-  if done == span.end { return }
-  rank =
-    @saved.rank_of(Span { start: done, end: span.end }) else panic("a span with no gaps is saved")
-  out[done - span.start..].copy_from(@bytes[rank..rank + (span.end - done)])
+    rest = rest.after(gap.span)
+  }
 }
 
 // Counts the bytes of a span that would have to be fetched, and fails if one has been already.
 fn Scratch.count_missing(self, span: Span) -> Size {
   var missing = 0, rest = span
-  while @saved.first_gap(rest) is some(gap) {
-    if @streamed.overlaps(gap.span) { fail Error.already_streamed }
+  while not rest.is_empty() {
+    gap = @saved.first_gap(rest)
+    if not gap.span.is_empty() and @streamed.overlaps(gap.span) { fail Error.already_streamed }
     missing += gap.span.size()
-    rest = Span { start: gap.span.end, end: span.end }
+    rest = rest.after(gap.span)
   }
 
   missing

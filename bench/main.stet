@@ -82,6 +82,7 @@ fn shuffled(count: Size) -> List<Int> {
 
 fn main() {
   starts = timing.inputs(List.filled_by(16, number => number * request_size))
+  once = timing.inputs([0])
   backward = List.filled_by(4096, offset => 4095 - offset)
   scattered = shuffled(request_size)
   var buffer = List.filled(request_size, u8(0))
@@ -99,16 +100,16 @@ fn main() {
         buffer[0]
       })
 
-      bench.time("streaming 256 MiB", starts, _ => stream_all(edit reader, edit buffer))
-      bench.time("copying 256 MiB", starts, _ => copy_all(edit buffer))
+      bench.time("streaming 256 MiB", once, _ => stream_all(edit reader, edit buffer))
+      bench.time("copying 256 MiB", once, _ => copy_all(edit buffer))
       bench.time(
         "4 KiB, a byte at a time, backward",
-        starts,
+        once,
         at => read_bytes(edit reader, at, backward),
       )
       bench.time(
         "64 KiB, a byte at a time, shuffled",
-        starts,
+        once,
         at => read_bytes(edit large, at, scattered),
       )
     })
