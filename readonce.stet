@@ -65,6 +65,13 @@ pub fn View.size(self) -> Size { @span.size() }
 
 // Returns the `size` bytes at offset `at`. Any integers will do, so pass the client's as they are.
 pub inline fn View.part(self, at: i128, size: i128) -> View fails Error {
+  claim succeeds == (at >= 0 and size >= 0 and at + size <= @size())
+  claim if succeeds {
+    result.span.start == @span.start + at and result.size() == size
+  }
+
+  claim if succeeds { @contains(result) }
+
   if not (0 <= at <= @size() and 0 <= size <= @size() - at) { fail :out_of_bounds }
   start = @span.start + Int(at)
   View { ..self, span: Span { start, end: start + Int(size) } }
@@ -72,8 +79,20 @@ pub inline fn View.part(self, at: i128, size: i128) -> View fails Error {
 
 // Returns everything from offset `at` on.
 pub fn View.rest(self, at: i128) -> View fails Error {
+  claim succeeds == (0 <= at <= @size())
+  claim if succeeds {
+    @contains(result) and result.span.end == @span.end and result.size() == @size() - at
+  }
+
   if not (0 <= at <= @size()) { fail :out_of_bounds }
   @part(at, @size() - at)
+}
+
+// Whether `inner` is of the same request, and has no byte outside this view.
+pub spec fn View.contains(self, inner: View) -> Bool {
+  inner.request_id == @request_id
+    and @span.start <= inner.span.start
+    and inner.span.end <= @span.end
 }
 
 // Reads one request at a time. It can't be copied, since each copy would fetch the same bytes.
@@ -88,6 +107,16 @@ pub fn Reader.new(limits: Limits = Limits {}) -> Reader {
 // Begins the request that has `size` bytes at offset `at` of the shared memory, and returns a view
 // of all of it. This ends the previous request, whose views are refused from then on.
 pub fn Reader.begin(edit self, at: i128, size: i128) -> View fails Error uses Memory {
+  claim if succeeds {
+    result == @request and result.span.start == at and result.size() == size
+  }
+
+  claim every Memory.size() returned shared_size {
+    succeeds == (at >= 0 and size >= 0 and at + size <= shared_size)
+  }
+
+  claim if succeeds { result.request_id != old @request.request_id }
+
   memory = View {
     span: Span { start: 0, end: Memory.size() },
     request_id: @request.request_id +% 1,
@@ -160,6 +189,8 @@ pub data Link { offset: Field, count: Field, item_size: Size = 1 }
 // from the start of `base`, which is usually the request or the record itself.
 pub inline fn Reader.follow(edit self, record: View, link: Link, base: View) -> View fails Error
     uses Memory {
+  claim if succeeds { base.contains(result) }
+
   offset = @field(record, link.offset)
   count = @field(record, link.count)
   base.part(offset, i128(count) * link.item_size)
@@ -200,6 +231,9 @@ pub fn Reader.stream_into(edit self, payload: View, edit destination: [u8]) fail
 
 // Another Reader's view may have the same id, so the bounds are checked too.
 inline fn Reader.span_of(self, view: View) -> Span fails Error {
+  claim succeeds == @request.contains(view)
+  claim if succeeds { result == view.span }
+
   is_inside = @request.span.start <= view.span.start and view.span.end <= @request.span.end
   if view.request_id != @request.request_id or not is_inside { fail :wrong_request }
   view.span
