@@ -20,16 +20,21 @@ data Range { start: Size, end: Size, rank: Size }
 // Only the first `count` ranges are in use. `size` is how many positions they hold.
 pub type RangeSet { ranges: List<Range>, pub readonly count: Size, pub readonly size: Size }
   where count <= ranges.size
+  claim is_ordered(@ranges, @count)
 
 // A run of positions that the set lacks. `index` is that of the first range above it, and `rank` is
 // how many of the set's positions are below it. It's out of date once the set has changed.
 pub type Gap { pub readonly span: Span, pub readonly rank: Size, index: Size }
 
 pub fn RangeSet.new(capacity: Size) -> RangeSet {
+  claim every position: Int { not result.has(position) }
+
   RangeSet { ranges: List.filled(capacity, Range { start: 0, end: 0, rank: 0 }), count: 0, size: 0 }
 }
 
 pub fn RangeSet.clear(edit self) {
+  claim every position: Int { not @has(position) }
+
   @count = 0
   @size = 0
 }
@@ -37,6 +42,10 @@ pub fn RangeSet.clear(edit self) {
 // Returns the lowest run of the span's positions that the set lacks. If it lacks none, the gap is
 // an empty one at the span's end.
 pub inline fn RangeSet.first_gap(self, span: Span) -> Gap {
+  claim span.start <= result.span.start and result.span.end <= span.end
+  claim if result.span.is_empty() { result.span.end == span.end } else { @is_gap(result) }
+  claim every position in span.start..result.span.start { @has(position) }
+
   var index = @first_ending_after(span.start), start = span.start
   if index < @count and @ranges[index].start <= start {
     range = @ranges[index]
@@ -59,6 +68,10 @@ pub inline fn RangeSet.first_gap(self, span: Span) -> Gap {
 
 // Whether the set has any position of a span that isn't empty.
 pub inline fn RangeSet.overlaps(self, span: Span) -> Bool {
+  claim if not result {
+    every position in span.start..span.end { not @has(position) }
+  }
+
   index = @first_ending_after(span.start)
   index < @count and @ranges[index].start < span.end
 }
@@ -72,8 +85,17 @@ pub inline fn RangeSet.has_room_for(self, span: Span) -> Bool {
 
 // Adds a span that the table has room for.
 pub fn RangeSet.add(edit self, span: Span) {
+  claim every position: Int {
+    @has(position) == ((old self).has(position) or span.has(position))
+  }
+
   var rest = span
   while not rest.is_empty() {
+    invariant span.start <= rest.start and rest.end == span.end
+    invariant every position: Int {
+      @has(position) == ((old self).has(position) or span.start <= position < rest.start)
+    }
+
     gap = @first_gap(rest)
     if not gap.span.is_empty() { @fill(gap) }
     rest = rest.after(gap.span)
@@ -82,6 +104,11 @@ pub fn RangeSet.add(edit self, span: Span) {
 
 // Adds a gap that isn't empty, merging it with the ranges that it touches.
 pub inline fn RangeSet.fill(edit self, gap: Gap) {
+  proved require @is_gap(gap)
+  claim every position: Int {
+    @has(position) == ((old self).has(position) or gap.span.has(position))
+  }
+
   Gap { span, rank, index } = gap
   joins_below = index > 0 and @ranges[index - 1].end == span.start
   joins_above = index < @count and @ranges[index].start == span.end
@@ -105,7 +132,32 @@ pub inline fn RangeSet.fill(edit self, gap: Gap) {
 
 // Returns the index of the first range that has `position` or lies above it, or else `count`.
 inline fn RangeSet.first_ending_after(self, position: Int) -> Size {
+  claim result <= @count
+  claim every i in 0..@count { (@ranges[i].end <= position) == (i < result) }
+
   // Requests are mostly read from front to back, which needs no search.
   if @count == 0 or @ranges[@count - 1].end <= position { return @count }
   @ranges[..@count - 1].partition_point(range => range.end <= position)
+}
+
+// The claims above are written in terms of these definitions, which are never compiled.
+
+pub spec fn Span.has(self, position: Int) -> Bool { @start <= position < @end }
+
+pub spec fn RangeSet.has(self, position: Int) -> Bool {
+  any i in 0..@count { @ranges[i].start <= position < @ranges[i].end }
+}
+
+// No range is empty, and each lies above all the earlier ones without touching them.
+spec fn is_ordered(ranges: [Range], count: Int) -> Bool {
+  count <= ranges.size and every i in 0..count {
+    ranges[i].start < ranges[i].end and every j in 0..i { ranges[j].end < ranges[i].start }
+  }
+}
+
+// The gap isn't empty, and lies between the ranges that its index says.
+pub spec fn RangeSet.is_gap(self, gap: Gap) -> Bool {
+  gap.span.start < gap.span.end and gap.index <= @count and every i in 0..@count {
+    if i < gap.index { @ranges[i].end <= gap.span.start } else { gap.span.end <= @ranges[i].start }
+  }
 }

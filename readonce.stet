@@ -238,3 +238,13 @@ inline fn Reader.span_of(self, view: View) -> Span fails Error {
   if view.request_id != @request.request_id or not is_inside { fail :wrong_request }
   view.span
 }
+
+// These definitions are for claims, and are never compiled. Positions count from the start of the
+// shared memory.
+
+pub spec fn Reader.is_reading(self, at: Int, size: Int) -> Bool {
+  @request.span.start == at and @request.size() == size
+}
+
+// Whether this request has saved or streamed a byte.
+pub spec fn Reader.has_used(self, position: Int) -> Bool { @scratch.has_used(position) }

@@ -10,6 +10,8 @@ import ./readonce { Error, Limits, Memory }
 pub type Scratch { saved: RangeSet, bytes: List<u8>, streamed: RangeSet }
 
 pub fn Scratch.new(limits: Limits) -> Scratch {
+  claim every position: Int { not result.has_used(position) }
+
   Scratch {
     saved: RangeSet.new(limits.ranges),
     bytes: List.filled(limits.bytes, u8(0)),
@@ -18,6 +20,8 @@ pub fn Scratch.new(limits: Limits) -> Scratch {
 }
 
 pub fn Scratch.clear(edit self) {
+  claim every position: Int { not @has_used(position) }
+
   @saved.clear()
   @streamed.clear()
 }
@@ -39,6 +43,9 @@ pub inline fn Scratch.with_saved<R: Owned, E>(
 
 // Saves a span, and returns where it starts in `bytes`.
 inline fn Scratch.save(edit self, span: Span) -> Size {
+  claim fetched_once(old self, self, span)
+  claim if fails { Memory.fetch never called and identical(self, old self) }
+
   gap = @saved.first_gap(span)
   if gap.span.is_empty() { return gap.rank - span.size() }
 
@@ -55,11 +62,18 @@ inline fn Scratch.save(edit self, span: Span) -> Size {
 }
 
 fn Scratch.save_gaps(edit self, span: Span) {
+  claim fetched_once(old self, self, span)
+  claim if fails { Memory.fetch never called and identical(self, old self) }
+
   // All of the span is checked before any of it is fetched, so that a failure changes nothing.
   @check_room(span, @count_missing(span))
 
   var rest = span
   while not rest.is_empty() {
+    invariant span.start <= rest.start and rest.end == span.end
+    invariant identical(@streamed, old @streamed)
+    invariant fetched_once(old self, self, Span { start: span.start, end: rest.start })
+
     gap = @saved.first_gap(rest)
     if not gap.span.is_empty() { @fetch_gap(gap, gap.span.size()) }
     rest = rest.after(gap.span)
@@ -74,6 +88,8 @@ inline fn Scratch.check_room(self, span: Span, missing: Size) {
 // Moves the saved bytes that lie above a gap out of its way, and fetches it into its place.
 // `size` is the gap's, and is passed apart from it so that it can be a constant.
 inline fn Scratch.fetch_gap(edit self, gap: Gap, size: Size) {
+  proved require @saved.is_gap(gap) and size == gap.span.size()
+
   end = gap.rank + size
   if gap.rank < @saved.size { @bytes.copy_items(gap.rank, end, @saved.size - gap.rank) }
   Memory.fetch(gap.span.start, edit @bytes[gap.rank..end])
@@ -84,6 +100,8 @@ inline fn Scratch.fetch_gap(edit self, gap: Gap, size: Size) {
 pub fn Scratch.stream<E>(edit self, span: Span, edit buffer: [u8], sink: fn([u8]) fails E) {
   require buffer.size > 0
 
+  claim fetched_once(old self, self, span) except [sink]
+
   if span.is_empty() { return }
   _ = @count_missing(span)
   if not @streamed.has_room_for(span) { fail Error.out_of_scratch(:payloads) }
@@ -93,6 +111,9 @@ pub fn Scratch.stream<E>(edit self, span: Span, edit buffer: [u8], sink: fn([u8]
 
   var start = span.start
   while start < span.end {
+    invariant span.start <= start <= span.end
+    invariant fetched_once(old self, self, Span { start: span.start, end: start })
+
     chunk = Span { start, end: min(start + buffer.size, span.end) }
     @gather(chunk, edit buffer[..chunk.size()])
     sink(buffer[..chunk.size()])
@@ -103,9 +124,19 @@ pub fn Scratch.stream<E>(edit self, span: Span, edit buffer: [u8], sink: fn([u8]
 // Fills `out` with a span's bytes, taking those that are saved from their copy.
 fn Scratch.gather(self, span: Span, edit out: [u8]) {
   require out.size == span.size()
+  claim fetched_in_order(span)
+  claim every Memory.fetch(at, into) returned _ {
+    every position in at..at + into.size { not @saved.has(position) }
+  }
 
   var rest = span
   while not rest.is_empty() {
+    invariant span.start <= rest.start and rest.end == span.end
+    invariant fetched_in_order(Span { start: span.start, end: rest.start })
+    invariant every Memory.fetch(at, into) returned _ {
+      every position in at..at + into.size { not @saved.has(position) }
+    }
+
     gap = @saved.first_gap(rest)
     edit unfilled = out[rest.start - span.start..]
     saved_size = gap.span.start - rest.start
@@ -120,8 +151,15 @@ fn Scratch.gather(self, span: Span, edit out: [u8]) {
 
 // Counts the bytes of a span that would have to be fetched, and fails if one has been already.
 fn Scratch.count_missing(self, span: Span) -> Size {
+  claim if succeeds {
+    every position in span.start..span.end { not @is_gone(position) }
+  }
+
   var missing = 0, rest = span
   while not rest.is_empty() {
+    invariant span.start <= rest.start and rest.end == span.end
+    invariant every position in span.start..rest.start { not @is_gone(position) }
+
     gap = @saved.first_gap(rest)
     if not gap.span.is_empty() and @streamed.overlaps(gap.span) { fail Error.already_streamed }
     missing += gap.span.size()
@@ -129,4 +167,36 @@ fn Scratch.count_missing(self, span: Span) -> Size {
   }
 
   missing
+}
+
+// The claims above are written in terms of these definitions, which are never compiled.
+
+pub spec fn Scratch.has_used(self, position: Int) -> Bool {
+  @saved.has(position) or @streamed.has(position)
+}
+
+spec fn Scratch.is_gone(self, position: Int) -> Bool {
+  @streamed.has(position) and not @saved.has(position)
+}
+
+// Each fetch so far lies inside the span, and above all of the earlier ones.
+pub spec fn fetched_in_order(span: Span) -> Bool {
+  every Memory.fetch(at, into) returned _ { span.start <= at and at + into.size <= span.end }
+    and after Memory.fetch(at, into) returned _ {
+      every Memory.fetch(next, _) returned _ { at + into.size <= next }
+    }
+}
+
+// Each byte that was fetched is inside the span, wasn't used before and is now, and was fetched
+// only once. No byte that was used has been forgotten.
+pub spec fn fetched_once(earlier: Scratch, now: Scratch, span: Span) -> Bool {
+  fetched_in_order(span)
+    and every Memory.fetch(at, into) returned _ {
+      every position in at..at + into.size {
+        not earlier.has_used(position) and now.has_used(position)
+      }
+    }
+    and every position: Int {
+      if earlier.has_used(position) { now.has_used(position) }
+    }
 }
