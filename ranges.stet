@@ -20,7 +20,7 @@ data Range { start: Size, end: Size, rank: Size }
 // Only the first `count` ranges are in use. `size` is how many positions they hold.
 pub type RangeSet { ranges: List<Range>, pub readonly count: Size, pub readonly size: Size }
   where count <= ranges.size
-  claim is_ordered(@ranges, @count)
+  claim is_ordered(@ranges, @count) and is_ranked(@ranges, @count, @size)
 
 // A run of positions that the set lacks. `index` is that of the first range above it, and `rank` is
 // how many of the set's positions are below it. It's out of date once the set has changed.
@@ -44,7 +44,11 @@ pub fn RangeSet.clear(edit self) {
 pub inline fn RangeSet.first_gap(self, span: Span) -> Gap {
   claim span.start <= result.span.start and result.span.end <= span.end
   claim if result.span.is_empty() { result.span.end == span.end } else { @is_gap(result) }
-  claim every position in span.start..result.span.start { @has(position) }
+  claim every position in span.start..result.span.start {
+    @has(position) and @ranks(position, result.rank - (result.span.start - position))
+  }
+
+  claim if not span.is_empty() { result.span.start - span.start <= result.rank <= @size }
 
   var index = @first_ending_after(span.start), start = span.start
   if index < @count and @ranges[index].start <= start {
@@ -109,6 +113,17 @@ pub inline fn RangeSet.fill(edit self, gap: Gap) {
     @has(position) == ((old self).has(position) or gap.span.has(position))
   }
 
+  claim @size == old @size + gap.span.size()
+  claim every position in gap.span.start..gap.span.end {
+    @ranks(position, gap.rank + (position - gap.span.start))
+  }
+
+  claim every position: Size, earlier: Size {
+    if (old self).ranks(position, earlier) {
+      @ranks(position, if earlier < gap.rank { earlier } else { earlier + gap.span.size() })
+    }
+  }
+
   Gap { span, rank, index } = gap
   joins_below = index > 0 and @ranges[index - 1].end == span.start
   joins_above = index < @count and @ranges[index].start == span.end
@@ -155,9 +170,38 @@ spec fn is_ordered(ranges: [Range], count: Int) -> Bool {
   }
 }
 
+// Each range's rank is where the previous one's ranks end, and `size` is where the last one's do.
+spec fn is_ranked(ranges: [Range], count: Int, size: Int) -> Bool {
+  count <= ranges.size
+    and (if count == 0 { size } else { ranges[0].rank }) == 0
+    and every i in 0..count {
+      ranges[i].rank <= ranges[i].start
+        and ranges[i].end_rank() == (if i + 1 < count { ranges[i + 1].rank } else { size })
+        and ranges[i].end_rank() <= size
+        and every j in 0..i { ranges[j].end_rank() <= ranges[i].rank }
+    }
+}
+
+spec fn Range.end_rank(self) -> Int { @rank + (@end - @start) }
+
+// Whether the set has a position, with this many others below it.
+pub spec fn RangeSet.ranks(self, position: Int, rank: Int) -> Bool {
+  any i in 0..@count {
+    @ranges[i].start <= position < @ranges[i].end
+      and rank == @ranges[i].rank + (position - @ranges[i].start)
+  }
+}
+
 // The gap isn't empty, and lies between the ranges that its index says.
 pub spec fn RangeSet.is_gap(self, gap: Gap) -> Bool {
-  gap.span.start < gap.span.end and gap.index <= @count and every i in 0..@count {
-    if i < gap.index { @ranges[i].end <= gap.span.start } else { gap.span.end <= @ranges[i].start }
-  }
+  gap.span.start < gap.span.end
+    and gap.index <= @count
+    and gap.rank == (if gap.index < @count { @ranges[gap.index].rank } else { @size })
+    and every i in 0..@count {
+      if i < gap.index {
+        @ranges[i].end <= gap.span.start
+      } else {
+        gap.span.end <= @ranges[i].start
+      }
+    }
 }

@@ -5,6 +5,8 @@
 
 pub module
 
+part proofs/lemmas
+
 import ./ranges { Span }
 import ./scratch { Scratch }
 
@@ -97,6 +99,8 @@ pub spec fn View.contains(self, inner: View) -> Bool {
 
 // Reads one request at a time. It can't be copied, since each copy would fetch the same bytes.
 pub unique type Reader { scratch: Scratch, request: View }
+  // Until the next request, a byte that's been saved keeps its value.
+  claim every pub method except [begin] { @keeps_bytes_of(old self) }
 
 // Allocates the scratch space, which every request then reuses.
 pub fn Reader.new(limits: Limits = Limits {}) -> Reader {
@@ -144,30 +148,44 @@ pub fn Reader.save(edit self, view: View) fails Error uses Memory {
 // Each of these reads the number at offset `at` of a record, which needn't be aligned.
 
 pub inline fn Reader.u8(edit self, record: View, at: i128) -> u8 fails Error uses Memory {
+  claim if succeeds { @holds(record.start() + at, result) }
+
   @with_bytes(record.part(at, 1), bytes => bytes[0])
 }
 
 pub inline fn Reader.le16(edit self, record: View, at: i128) -> u16 fails Error uses Memory {
+  claim if succeeds { @holds_all(record.start() + at, result.le_bytes()) }
+
   @with_bytes(record.part(at, 2), bytes => bytes.load_le16(0))
 }
 
 pub inline fn Reader.le32(edit self, record: View, at: i128) -> u32 fails Error uses Memory {
+  claim if succeeds { @holds_all(record.start() + at, result.le_bytes()) }
+
   @with_bytes(record.part(at, 4), bytes => bytes.load_le32(0))
 }
 
 pub inline fn Reader.le64(edit self, record: View, at: i128) -> u64 fails Error uses Memory {
+  claim if succeeds { @holds_all(record.start() + at, result.le_bytes()) }
+
   @with_bytes(record.part(at, 8), bytes => bytes.load_le64(0))
 }
 
 pub inline fn Reader.be16(edit self, record: View, at: i128) -> u16 fails Error uses Memory {
+  claim if succeeds { @holds_all(record.start() + at, result.be_bytes()) }
+
   @with_bytes(record.part(at, 2), bytes => bytes.load_be16(0))
 }
 
 pub inline fn Reader.be32(edit self, record: View, at: i128) -> u32 fails Error uses Memory {
+  claim if succeeds { @holds_all(record.start() + at, result.be_bytes()) }
+
   @with_bytes(record.part(at, 4), bytes => bytes.load_be32(0))
 }
 
 pub inline fn Reader.be64(edit self, record: View, at: i128) -> u64 fails Error uses Memory {
+  claim if succeeds { @holds_all(record.start() + at, result.be_bytes()) }
+
   @with_bytes(record.part(at, 8), bytes => bytes.load_be64(0))
 }
 
@@ -189,14 +207,44 @@ pub data Link { offset: Field, count: Field, item_size: Size = 1 }
 // from the start of `base`, which is usually the request or the record itself.
 pub inline fn Reader.follow(edit self, record: View, link: Link, base: View) -> View fails Error
     uses Memory {
+  claim @fetched_once_since(old self)
   claim if succeeds { base.contains(result) }
+
+  // If the service has already read the offset or the count, that's the value that's followed.
+  claim if succeeds {
+    every checked: u64 {
+      if @holds_field(record, link.offset, checked) { result.start() == base.start() + checked }
+    }
+  }
+
+  claim if succeeds {
+    every checked: u64 {
+      if @holds_field(record, link.count, checked) { result.size() == checked * link.item_size }
+    }
+  }
 
   offset = @field(record, link.offset)
   count = @field(record, link.count)
+  prove @holds_field(record, link.offset, offset)
+  prove every checked: u64 {
+    if @holds_field(record, link.offset, checked) { checked == offset }
+  } by {
+    field_has_one_value(self, record, link.offset, checked, offset)
+  }
+
+  prove every checked: u64 {
+    if @holds_field(record, link.count, checked) { checked == count }
+  } by {
+    field_has_one_value(self, record, link.count, checked, count)
+  }
+
   base.part(offset, i128(count) * link.item_size)
 }
 
 inline fn Reader.field(edit self, record: View, field: Field) -> u64 fails Error {
+  claim @keeps_bytes_of(old self) and @fetched_once_since(old self)
+  claim if succeeds { @holds_field(record, field, result) }
+
   match field {
     :fixed(number) => u64(number)
     :u8(at) => @u8(record, at)
@@ -222,6 +270,11 @@ pub fn Reader.stream<E>(edit self, payload: View, edit buffer: [u8], sink: fn([u
 // Streams a payload straight into the start of `destination`, with no buffer between them.
 pub fn Reader.stream_into(edit self, payload: View, edit destination: [u8]) fails Error
     uses Memory {
+  claim if succeeds { payload.size() <= destination.size }
+  claim if succeeds {
+    @scratch.agrees_with(payload.start(), destination[..payload.size()])
+  }
+
   span = @span_of(payload)
   if span.size() > destination.size { fail :too_large }
   if span.size() > 0 {
@@ -242,9 +295,62 @@ inline fn Reader.span_of(self, view: View) -> Span fails Error {
 // These definitions are for claims, and are never compiled. Positions count from the start of the
 // shared memory.
 
-pub spec fn Reader.is_reading(self, at: Int, size: Int) -> Bool {
-  @request.span.start == at and @request.size() == size
-}
+pub spec fn View.start(self) -> Int { @span.start }
+
+pub spec fn View.end(self) -> Int { @span.end }
+
+pub spec fn Reader.current_request(self) -> View { @request }
 
 // Whether this request has saved or streamed a byte.
 pub spec fn Reader.has_used(self, position: Int) -> Bool { @scratch.has_used(position) }
+
+// Whether this request has saved a byte with this value.
+pub spec fn Reader.holds(self, position: Int, byte: u8) -> Bool { @scratch.holds(position, byte) }
+
+pub spec fn Reader.holds_all(self, start: Int, bytes: [u8]) -> Bool {
+  every offset, byte in bytes { @holds(start + offset, byte) }
+}
+
+pub spec fn Reader.keeps_bytes_of(self, earlier: Reader) -> Bool {
+  @scratch.keeps_bytes_of(earlier.scratch)
+}
+
+// Whether a record's field is saved with this value.
+pub spec fn Reader.holds_field(self, record: View, field: Field, value: u64) -> Bool {
+  match field {
+    :fixed(number) => value == number
+    :u8(at) => u8.of(value) is some(n) and @holds(record.start() + at, n)
+    :le16(at) => u16.of(value) is some(n) and @holds_all(record.start() + at, n.le_bytes())
+    :le32(at) => u32.of(value) is some(n) and @holds_all(record.start() + at, n.le_bytes())
+    :le64(at) => @holds_all(record.start() + at, value.le_bytes())
+    :be16(at) => u16.of(value) is some(n) and @holds_all(record.start() + at, n.be_bytes())
+    :be32(at) => u32.of(value) is some(n) and @holds_all(record.start() + at, n.be_bytes())
+    :be64(at) => @holds_all(record.start() + at, value.be_bytes())
+  }
+}
+
+pub spec fn has_fetched_no_byte_twice() -> Bool {
+  after Memory.fetch(first, first_bytes) returned _ {
+    every Memory.fetch(second, second_bytes) returned _ {
+      every position in first..first + first_bytes.size {
+        not (second <= position < second + second_bytes.size)
+      }
+    }
+  }
+}
+
+// It's still the same request, and each byte that was fetched is in it and hadn't been used before.
+pub spec fn Reader.fetched_once_since(self, earlier: Reader) -> Bool {
+  @request == earlier.request
+    and has_fetched_no_byte_twice()
+    and (every position: Size {
+      if earlier.has_used(position) { @has_used(position) }
+    })
+    and every Memory.fetch(start, into) returned _ {
+      @request.start() <= start
+        and start + into.size <= @request.end()
+        and every position in start..start + into.size {
+          not earlier.has_used(position) and @has_used(position)
+        }
+    }
+}

@@ -8,6 +8,7 @@ import ./readonce { Error, Limits, Memory }
 //
 // `streamed` has each payload whole, including any saved bytes inside it. Its other bytes are gone.
 pub type Scratch { saved: RangeSet, bytes: List<u8>, streamed: RangeSet }
+  claim @saved.size <= @bytes.size
 
 pub fn Scratch.new(limits: Limits) -> Scratch {
   claim every position: Int { not result.has_used(position) }
@@ -45,8 +46,15 @@ pub inline fn Scratch.with_saved<R: Owned, E>(
 inline fn Scratch.save(edit self, span: Span) -> Size {
   claim fetched_once(old self, self, span)
   claim if fails { Memory.fetch never called and identical(self, old self) }
+  claim @keeps_bytes_of(old self) and @holds_what_was_fetched()
+  claim if succeeds {
+    result + span.size() <= @bytes.size and every position in span.start..span.end {
+      @holds(position, @bytes[result + (position - span.start)])
+    }
+  }
 
   gap = @saved.first_gap(span)
+  if span.is_empty() { return 0 }
   if gap.span.is_empty() { return gap.rank - span.size() }
 
   if gap.span == span {
@@ -58,12 +66,16 @@ inline fn Scratch.save(edit self, span: Span) -> Size {
   }
 
   @save_gaps(span)
-  gap.rank - (gap.span.start - span.start)
+  @saved.first_gap(span).rank - span.size()
 }
 
 fn Scratch.save_gaps(edit self, span: Span) {
   claim fetched_once(old self, self, span)
   claim if fails { Memory.fetch never called and identical(self, old self) }
+  claim @keeps_bytes_of(old self) and @holds_what_was_fetched()
+  claim if succeeds {
+    every position in span.start..span.end { @saved.has(position) }
+  }
 
   // All of the span is checked before any of it is fetched, so that a failure changes nothing.
   @check_room(span, @count_missing(span))
@@ -71,7 +83,9 @@ fn Scratch.save_gaps(edit self, span: Span) {
   var rest = span
   while not rest.is_empty() {
     invariant span.start <= rest.start and rest.end == span.end
-    invariant identical(@streamed, old @streamed)
+    invariant identical(@streamed, old @streamed) and @keeps_bytes_of(old self)
+    invariant @holds_what_was_fetched()
+    invariant every position in span.start..rest.start { @saved.has(position) }
     invariant fetched_once(old self, self, Span { start: span.start, end: rest.start })
 
     gap = @saved.first_gap(rest)
@@ -89,6 +103,7 @@ inline fn Scratch.check_room(self, span: Span, missing: Size) {
 // `size` is the gap's, and is passed apart from it so that it can be a constant.
 inline fn Scratch.fetch_gap(edit self, gap: Gap, size: Size) {
   proved require @saved.is_gap(gap) and size == gap.span.size()
+  claim @keeps_bytes_of(old self) and @holds_what_was_fetched()
 
   end = gap.rank + size
   if gap.rank < @saved.size { @bytes.copy_items(gap.rank, end, @saved.size - gap.rank) }
@@ -101,6 +116,9 @@ pub fn Scratch.stream<E>(edit self, span: Span, edit buffer: [u8], sink: fn([u8]
   require buffer.size > 0
 
   claim fetched_once(old self, self, span) except [sink]
+  claim if succeeds and span.size() <= buffer.size {
+    @agrees_with(span.start, buffer[..span.size()])
+  }
 
   if span.is_empty() { return }
   _ = @count_missing(span)
@@ -112,6 +130,10 @@ pub fn Scratch.stream<E>(edit self, span: Span, edit buffer: [u8], sink: fn([u8]
   var start = span.start
   while start < span.end {
     invariant span.start <= start <= span.end
+    invariant if span.size() <= buffer.size and start > span.start {
+      start == span.end and @agrees_with(span.start, buffer[..span.size()])
+    }
+
     invariant fetched_once(old self, self, Span { start: span.start, end: start })
 
     chunk = Span { start, end: min(start + buffer.size, span.end) }
@@ -124,6 +146,7 @@ pub fn Scratch.stream<E>(edit self, span: Span, edit buffer: [u8], sink: fn([u8]
 // Fills `out` with a span's bytes, taking those that are saved from their copy.
 fn Scratch.gather(self, span: Span, edit out: [u8]) {
   require out.size == span.size()
+  claim @agrees_with(span.start, out)
   claim fetched_in_order(span)
   claim every Memory.fetch(at, into) returned _ {
     every position in at..at + into.size { not @saved.has(position) }
@@ -132,6 +155,7 @@ fn Scratch.gather(self, span: Span, edit out: [u8]) {
   var rest = span
   while not rest.is_empty() {
     invariant span.start <= rest.start and rest.end == span.end
+    invariant @agrees_with(span.start, out[..rest.start - span.start])
     invariant fetched_in_order(Span { start: span.start, end: rest.start })
     invariant every Memory.fetch(at, into) returned _ {
       every position in at..at + into.size { not @saved.has(position) }
@@ -173,6 +197,34 @@ fn Scratch.count_missing(self, span: Span) -> Size {
 
 pub spec fn Scratch.has_used(self, position: Int) -> Bool {
   @saved.has(position) or @streamed.has(position)
+}
+
+// Whether a byte is saved with this value.
+pub spec fn Scratch.holds(self, position: Int, byte: u8) -> Bool {
+  opaque
+
+  any rank in 0..@saved.size { @saved.ranks(position, rank) and @bytes[rank] == byte }
+}
+
+// Whether these bytes, which begin at `start`, are the same as any that are saved there.
+pub spec fn Scratch.agrees_with(self, start: Int, bytes: [u8]) -> Bool {
+  every offset in 0..bytes.size {
+    every byte: u8 {
+      if @holds(start + offset, byte) { bytes[offset] == byte }
+    }
+  }
+}
+
+pub spec fn Scratch.keeps_bytes_of(self, earlier: Scratch) -> Bool {
+  every position: Size, byte: u8 {
+    if earlier.holds(position, byte) { @holds(position, byte) }
+  }
+}
+
+spec fn Scratch.holds_what_was_fetched(self) -> Bool {
+  every Memory.fetch(at, into) returned _ {
+    every offset, byte in into { @holds(at + offset, byte) }
+  }
 }
 
 spec fn Scratch.is_gone(self, position: Int) -> Bool {

@@ -1,0 +1,35 @@
+// Lemmas that show that what a Reader has saved has only one value.
+
+part of readonce
+
+proof fn byte_has_one_value(reader: Reader) {
+  claim every position: Size, a: u8, b: u8 {
+    if reader.holds(position, a) and reader.holds(position, b) { a == b }
+  }
+}
+
+proof fn bytes_have_one_value(reader: Reader, start: Int, a: [u8], b: [u8]) {
+  claim if a.size == b.size and reader.holds_all(start, a) and reader.holds_all(start, b) { a == b }
+
+  byte_has_one_value(reader)
+}
+
+proof fn field_has_one_value(reader: Reader, record: View, field: Field, a: u64, b: u64) {
+  require reader.holds_field(record, field, a), reader.holds_field(record, field, b)
+  claim a == b
+
+  match field {
+    :fixed(_) => {}
+    :u8(_) => byte_has_one_value(reader)
+    :le16(at) =>
+      bytes_have_one_value(reader, record.start() + at, u16(a).le_bytes(), u16(b).le_bytes())
+    :le32(at) =>
+      bytes_have_one_value(reader, record.start() + at, u32(a).le_bytes(), u32(b).le_bytes())
+    :le64(at) => bytes_have_one_value(reader, record.start() + at, a.le_bytes(), b.le_bytes())
+    :be16(at) =>
+      bytes_have_one_value(reader, record.start() + at, u16(a).be_bytes(), u16(b).be_bytes())
+    :be32(at) =>
+      bytes_have_one_value(reader, record.start() + at, u32(a).be_bytes(), u32(b).be_bytes())
+    :be64(at) => bytes_have_one_value(reader, record.start() + at, a.be_bytes(), b.be_bytes())
+  }
+}
