@@ -104,6 +104,21 @@ pub fn check_then_follow(
   (offset, size, target)
 }
 
+type Zeros {}
+
+Zeros is Memory {
+  fn size(self) -> Size { 4096 }
+  fn fetch(self, _at: Size, edit into: [u8]) { into.fill(0) }
+}
+
+// A request stays in the scratch space that its Reader was made with. The provider is only here
+// because an unknown one might allocate.
+pub fn serve_zeros(edit reader: Reader, at: i128, size: i128, calls: [Call], edit buffer: [u8]) {
+  claim never allocates
+
+  with Memory = Zeros {} { serve(edit reader, at, size, calls, edit buffer) }
+}
+
 spec fn agree(a_start: Int, a: [u8], b_start: Int, b: [u8]) -> Bool {
   every position in max(a_start, b_start)..min(a_start + a.size, b_start + b.size) {
     a[position - a_start] == b[position - b_start]

@@ -116,6 +116,7 @@ pub fn Scratch.stream<E>(edit self, span: Span, edit buffer: [u8], sink: fn([u8]
   require buffer.size > 0
 
   claim fetched_once(old self, self, span) except [sink]
+  claim if fails Error { Memory.fetch never called and identical(self, old self) } except [sink]
   claim if succeeds and span.size() <= buffer.size {
     @agrees_with(span.start, buffer[..span.size()])
   }
