@@ -219,3 +219,11 @@ test "a payload goes straight into a destination that it fits" {
   reader.stream_into(request.part(8, 3), edit destination)
   expect destination == [8, 9, 10, 99] and Memory.fetch.calls.size == 1
 }
+
+test "each failure says what went wrong" {
+  expect "{Error.out_of_bounds}" == "an offset or a size in the request is out of bounds"
+  expect "{Error.out_of_scratch(:payloads)}".ends_with("than Limits.payloads")
+  expect "{Error.already_streamed}".ends_with("a payload that has already been streamed")
+  expect "{Error.too_large}" == "a payload is larger than its destination"
+  expect "{Error.wrong_request}" == "the view belongs to another request"
+}

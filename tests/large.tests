@@ -1,0 +1,56 @@
+// Requests at the far end of the sizes that the package allows.
+
+import random
+import readonce { Limits, Link, Memory, Reader }
+import readonce/simulated { Client }
+
+const largest = 1 << 56
+
+// The largest memory that there can be. Each byte is the low bits of its position.
+type Vast {}
+
+Vast is Memory {
+  fn size(self) -> Size { largest }
+
+  fn fetch(self, at: Size, edit into: [u8]) {
+    for offset, edit byte in into { byte = u8.wrap(at + offset) }
+  }
+}
+
+type Enough {}
+
+test "both ends of the largest request can be read and streamed" with Memory = Vast {} {
+  var reader = Reader.new(), buffer = [u8(0); 3], streamed = List<u8>()
+  request = reader.begin(0, largest)
+  expect reader.be16(request, largest - 2) == 0xfeff and reader.be16(request, 0) == 0x0001
+  expect reader.be16(request, largest - 1) fails :out_of_bounds
+  expect reader.save(request) fails :out_of_scratch(:bytes)
+
+  link = Link { offset: :fixed(0), count: :le64(248), item_size: largest }
+  expect reader.follow(request, link, request) fails :out_of_bounds
+
+  reader.stream(request.rest(largest - 4), edit buffer, chunk => streamed.extend(chunk))
+  expect streamed == [0xfc, 0xfd, 0xfe, 0xff]
+
+  rest = request.part(0, largest - 4)
+  expect reader.stream(rest, edit buffer, _ => fail Enough {}) fails Enough {}
+  expect reader.u8(request, largest / 2) fails :already_streamed
+}
+
+test "scratch space that's filled a byte at a time, in any order, ends as one range" {
+  size = 4096
+  var rng = random.new(1), order = List.filled_by(size, at => at)
+  sent = rng.bytes(size + 1)
+  rng.shuffle(edit order)
+
+  var client = Client(sent, :inverts), reader = Reader.new(Limits { bytes: size, ranges: size / 2 })
+  with Memory = edit client {
+    request = reader.begin(0, size + 1)
+    for at in order { expect reader.u8(request, at) == sent[at] }
+    expect reader.with_bytes(request.part(0, size), bytes => bytes == sent[..size])
+    expect reader.u8(request, size) fails :out_of_scratch(:bytes)
+  }
+
+  expect reader.used() == Limits { bytes: size, ranges: 1, payloads: 0 }
+  expect client.bytes_fetched() == size and client.bytes_fetched_again() == 0
+}
