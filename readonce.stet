@@ -99,8 +99,9 @@ pub spec fn View.contains(self, inner: View) -> Bool {
 
 // Reads one request at a time. It can't be copied, since each copy would fetch the same bytes.
 pub unique type Reader { scratch: Scratch, request: View }
-  // Until the next request, a byte that's been saved keeps its value.
+  // Until the next request, a byte that's been saved keeps its value, and none is fetched again.
   claim every pub method except [begin] { @keeps_bytes_of(old self) }
+  claim every pub method except [begin] { @fetched_once_since(old self) }
 
 // Allocates the scratch space, which every request then reuses.
 pub fn Reader.new(limits: Limits = Limits {}) -> Reader {
@@ -213,7 +214,6 @@ pub data Link { offset: Field, count: Field, item_size: Size = 1 }
 // from the start of `base`, which is usually the request or the record itself.
 pub inline fn Reader.follow(edit self, record: View, link: Link, base: View) -> View fails Error
     uses Memory {
-  claim @fetched_once_since(old self)
   claim if succeeds { base.contains(result) }
 
   // If the service has already read the offset or the count, that's the value that's followed.

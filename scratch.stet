@@ -104,6 +104,11 @@ inline fn Scratch.check_room(self, span: Span, missing: Size) {
 inline fn Scratch.fetch_gap(edit self, gap: Gap, size: Size) {
   proved require @saved.is_gap(gap) and size == gap.span.size()
   claim @keeps_bytes_of(old self) and @holds_what_was_fetched()
+  claim every Memory.fetch(at, into) returned _ { at == gap.span.start and into.size == size }
+  claim Memory.fetch.calls.size <= 1
+  claim every position: Int {
+    @saved.has(position) == ((old self).saved.has(position) or gap.span.has(position))
+  }
 
   end = gap.rank + size
   if gap.rank < @saved.size { @bytes.copy_items(gap.rank, end, @saved.size - gap.rank) }
