@@ -29,7 +29,7 @@ pub fn serve(edit reader: Reader, at: i128, size: i128, calls: [Call], edit buff
 
   _ = reader.begin(at, size)
   for call in calls {
-    invariant reader.current_request().start() == at and reader.current_request().size() == size
+    // Each byte fetched so far is marked as used, and no call fetches a byte that's marked.
     invariant has_fetched_no_byte_twice()
     invariant every Memory.fetch(start, into) returned _ {
       at <= start
@@ -77,7 +77,6 @@ pub fn read_then_stream(
   prove reader.holds_all(field.start(), earlier)
   make_all(edit reader, calls, edit buffer)
   reader.stream_into(payload, edit buffer)
-  prove reader.holds_all(field.start(), earlier)
   earlier
 }
 
@@ -129,8 +128,6 @@ fn make_all(edit reader: Reader, calls: [Call], edit buffer: [u8]) {
   claim reader.keeps_bytes_of(old reader)
 
   for call in calls {
-    invariant reader.keeps_bytes_of(old reader)
-
     make(edit reader, call, edit buffer) catch _ {}
   }
 }

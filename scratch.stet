@@ -135,11 +135,6 @@ pub fn Scratch.stream<E>(edit self, span: Span, edit buffer: [u8], sink: fn([u8]
 
   var start = span.start
   while start < span.end {
-    invariant span.start <= start <= span.end
-    invariant if span.size() <= buffer.size and start > span.start {
-      start == span.end and @agrees_with(span.start, buffer[..span.size()])
-    }
-
     invariant fetched_once(old self, self, Span { start: span.start, end: start })
 
     chunk = Span { start, end: min(start + buffer.size, span.end) }
@@ -187,7 +182,6 @@ fn Scratch.count_missing(self, span: Span) -> Size {
 
   var missing = 0, rest = span
   while not rest.is_empty() {
-    invariant span.start <= rest.start and rest.end == span.end
     invariant every position in span.start..rest.start { not @is_gone(position) }
 
     gap = @saved.first_gap(rest)

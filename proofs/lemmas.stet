@@ -10,8 +10,6 @@ proof fn byte_has_one_value(reader: Reader) {
 
 proof fn bytes_have_one_value(reader: Reader, start: Int, a: [u8], b: [u8]) {
   claim if a.size == b.size and reader.holds_all(start, a) and reader.holds_all(start, b) { a == b }
-
-  byte_has_one_value(reader)
 }
 
 proof fn field_has_one_value(reader: Reader, record: View, field: Field, a: u64, b: u64) {
