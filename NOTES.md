@@ -11,3 +11,11 @@
 4. Only the bytes that I asked for are copied.
 5. Running out of scratch space fails cleanly: nothing is fetched, nothing that was saved is lost, and nothing crashes. A request that fits is never refused.
 6. One request never sees the bytes of another.
+
+## Other rules
+- Ranges that touch count as one against `Limits.ranges`, and payloads that touch as one against `Limits.payloads`. An empty read or payload counts for nothing.
+- If several failures apply to a read, `already_streamed` comes first, then the limit on bytes, and then the limit on ranges.
+- If a sink fails, all of its payload counts as streamed, even the part that it never got.
+- A `begin` that's refused leaves the previous request open.
+- A view of an earlier request is refused. Another Reader's view may not be noticed, but can't lead outside the current request.
+- A fetch can't fail, so the shared memory mustn't shrink or be unmapped during a request.
