@@ -42,13 +42,19 @@ pub fn receive(edit reader: Reader, request: View) -> Upload {
   Upload { id, name, size: contents.size(), checksum }
 }
 
+// A name or some contents are too large for their size to be written in the header.
+pub data DoesNotFit {}
+
 // Builds a request, as an honest client would.
 pub fn encode(id: u32, name: [u8], contents: [u8]) -> List<u8> {
+  name_size = u8.of(name.size) else fail DoesNotFit {}
+  contents_size = u32.of(contents.size) else fail DoesNotFit {}
+
   var request = List<u8>()
   request.put_le32(id)
   request.put_le16(header_size)
-  request.extend([u8(name.size), 0])
+  request.extend([name_size, 0])
   request.put_le32(u32(header_size + name.size))
-  request.put_le32(u32(contents.size))
+  request.put_le32(contents_size)
   concat([request, name, contents])
 }

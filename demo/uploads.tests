@@ -39,3 +39,8 @@ test "a scrambling client gets nothing that an honest one couldn't" {
   // Both outcomes have to be common for this to show anything.
   expect 200 < received < 1800
 }
+
+test "a name whose size doesn't fit in a byte can't be encoded" {
+  expect encode(7, "a".repeat(255), []).size == header_size + 255
+  expect encode(7, "a".repeat(256), []) fails DoesNotFit {}
+}
