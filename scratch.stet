@@ -127,7 +127,7 @@ pub fn Scratch.stream<E>(edit self, span: Span, edit buffer: [u8], sink: fn([u8]
   }
 
   if span.is_empty() { return }
-  _ = @count_missing(span)
+  _ = @count_missing(span)  // This fails if part of the span is gone.
   if not @streamed.has_room_for(span) { fail Error.out_of_scratch(:payloads) }
 
   // This comes before the first fetch, since `sink` may fail at any chunk.
