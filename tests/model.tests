@@ -2,12 +2,29 @@
 // scrambles its memory. The plain version calls nothing of the package's.
 
 import random
-import readonce { Error, Limits, Memory, Reader, View }
+import readonce { Error, Field, Limits, Link, Memory, Reader, View }
 import readonce/simulated { Client }
 import ./numbers { Number }
 
-// `part` and `rest` keep their view for later steps.
-type Action = read_bytes | read_number | save | stream | stream_into | part | rest
+type Few = Int where 0 <= it <= 4
+
+// Where a link gets its offset or its count: from a number in the record, or else `at` itself.
+data Source { number: Number?, at: Few }
+
+// `base` picks a view, as Step.view does.
+data Route { offset: Source, count: Source, item_size: Few, base: Few }
+
+// `part`, `rest` and `follow` keep their view for later steps. `begin_outside` is always refused.
+type Action =
+  | read_bytes
+  | read_number
+  | save
+  | stream
+  | stream_into
+  | part
+  | rest
+  | follow(Route)
+  | begin_outside
 
 data Step {
   action: Action,
@@ -18,13 +35,18 @@ data Step {
   size: Int,
   number: Number = :u8,
   chunk_size: Int,
+  // How many chunks a sink takes before it fails, or how many bytes a destination has room for.
+  room: Size? = none,
 }
+
+type SinkFailed {}
 
 type Outcome =
   | done
   | bytes(List<u8>)
   | number(u64)
   | chunks(List<List<u8>>)
+  | sink_failed_after(List<List<u8>>)
   | view_of_size(Int)
   | refused(Error)
 
@@ -107,6 +129,18 @@ fn Plain.keep(edit self, place: Place) -> Outcome {
   :view_of_size(place.size)
 }
 
+fn Plain.value_of(edit self, source: Source, record: Place, seen: [u8]) -> i128 {
+  number = source.number else return source.at
+  number.decode(@read(record.part(source.at, number.size), seen))
+}
+
+fn in_chunks(bytes: [u8], size: Int) -> List<List<u8>> {
+  bytes.chunks(size).map(chunk => copy chunk)
+}
+
+// A destination is filled with this first.
+const unwritten: u8 = 0xee
+
 // `seen` has each byte as it was when the real Reader first fetched it.
 fn Plain.perform(edit self, step: Step, seen: [u8]) -> Outcome {
   view = pick(@request, @kept, step.view)
@@ -120,21 +154,42 @@ fn Plain.perform(edit self, step: Step, seen: [u8]) -> Outcome {
     :stream => {
       payload = view.part(step.at, step.size)
       @mark(payload, true)
-      :chunks(@fetch(payload, seen).chunks(step.chunk_size).map(chunk => copy chunk))
+      if step.room is some(room) and payload.size > room * step.chunk_size {
+        // The chunk that the sink fails at has been fetched too, but none after it.
+        offered = payload.part(0, min((room + 1) * step.chunk_size, payload.size))
+        return :sink_failed_after(in_chunks(@fetch(offered, seen), step.chunk_size))
+      }
+
+      :chunks(in_chunks(@fetch(payload, seen), step.chunk_size))
     }
     :stream_into => {
       payload = view.part(step.at, step.size)
+      room = step.room else payload.size
+      if payload.size > room and not payload.is_old { fail Error.too_large }
       @mark(payload, true)
-      :bytes(@fetch(payload, seen))
+      :bytes(@fetch(payload, seen) + List.filled(room - payload.size, unwritten))
     }
     :part => @keep(view.part(step.at, step.size))
     :rest => @keep(view.part(step.at, view.size - step.at))
+    :follow(route) => {
+      base = pick(@request, @kept, route.base)
+      if view.is_old or base.is_old { fail Error.wrong_request }
+      offset = @value_of(route.offset, view, seen)
+      count = @value_of(route.count, view, seen)
+      if offset + count * route.item_size > base.size { fail Error.out_of_bounds }
+      @keep(base.part(Int(offset), Int(count * route.item_size)))
+    }
+    :begin_outside => fail Error.out_of_bounds
   }
 }
 
 fn keep(edit kept: List<View>, view: View) -> Outcome {
   kept.push(view)
   :view_of_size(view.size())
+}
+
+fn Source.field(self) -> Field {
+  if @number is some(number) { number.field(@at) } else { :fixed(@at) }
 }
 
 fn perform(edit reader: Reader, request: View, edit kept: List<View>, step: Step) -> Outcome {
@@ -148,17 +203,28 @@ fn perform(edit reader: Reader, request: View, edit kept: List<View>, step: Step
     }
     :stream => {
       var buffer = List.filled(step.chunk_size, u8(0)), chunks = List<List<u8>>()
-      reader.stream(view.part(step.at, step.size), edit buffer, chunk => chunks.push(copy chunk))
+      reader.stream(view.part(step.at, step.size), edit buffer, chunk => {
+        chunks.push(copy chunk)
+        if step.room is some(room) and chunks.size > room { fail SinkFailed {} }
+      }) catch SinkFailed(_) {
+        return :sink_failed_after(chunks)
+      }
+
       :chunks(chunks)
     }
     :stream_into => {
       payload = view.part(step.at, step.size)
-      var destination = List.filled(step.size, u8(0))
+      var destination = List.filled(step.room else step.size, unwritten)
       reader.stream_into(payload, edit destination)
       :bytes(destination)
     }
     :part => keep(edit kept, view.part(step.at, step.size))
     :rest => keep(edit kept, view.rest(step.at))
+    :follow(Route { offset, count, item_size, base }) => {
+      link = Link { offset: offset.field(), count: count.field(), item_size }
+      keep(edit kept, reader.follow(view, link, pick(request, kept, base)))
+    }
+    :begin_outside => keep(edit kept, reader.begin(step.at, Memory.size() - step.at + 1))
   }
 }
 
@@ -170,9 +236,19 @@ fn Pair.new(limits: Limits) -> Pair { Pair { reader: Reader.new(limits), plain: 
 // The request has this many bytes on each side of it, which mustn't be fetched.
 const margin = 5
 
-fn Pair.compare_request(edit self, size: Size, steps: [Step], seed: Int) {
-  var rng = random.new(seed)
-  var client = Client(rng.bytes(size + 2 * margin), :scrambles(seed))
+// Returns how each step ended.
+fn Pair.compare_request(edit self, size: Size, steps: [Step], seed: Int) -> List<Outcome> {
+  var rng = random.new(seed), outcomes = List<Outcome>()
+  var sent = rng.bytes(size + 2 * margin)
+
+  // Random bytes would seldom make a link that fits, so some requests are mostly small numbers.
+  if steps.any(step => step.action is :follow(_)) and seed % 4 != 0 {
+    for edit byte in sent {
+      byte = if rng.below(3) == 0 { byte % 16 } else { 0 }
+    }
+  }
+
+  var client = Client(sent, :scrambles(seed))
   request = with Memory = edit client { @reader.begin(margin, size) }
   @kept.push(request)
   @plain.begin(Place { start: margin, size }, client.bytes.size)
@@ -187,13 +263,24 @@ fn Pair.compare_request(edit self, size: Size, steps: [Step], seed: Int) {
 
     // Each byte that was asked for has been fetched once, and no other has been fetched at all.
     for at, count in client.fetch_counts { expect count == Int(@plain.fetched[at]) }
+    outcomes.push(outcome)
   }
+
+  outcomes
 }
 
 type Near = Int where -1 <= it <= 25
 type Short = Int where -1 <= it <= 9
-type Few = Int where 0 <= it <= 4
-type SmallStep { action: Action, view: Few, at: Near, size: Short, number: Number, chunk_size: Few }
+
+type SmallStep {
+  action: Action,
+  view: Few,
+  at: Near,
+  size: Short,
+  number: Number,
+  chunk_size: Few,
+  room: Few?,
+}
 
 test "small requests agree with the plain version" (
   bytes: Few,
@@ -205,11 +292,11 @@ test "small requests agree with the plain version" (
   var pair = Pair.new(Limits { bytes: 5 * bytes, ranges, payloads })
   for index, request in requests {
     steps = request.map(step => {
-      SmallStep { action, view, at, size, number, chunk_size } = step
-      Step { action, view, at, size, number, chunk_size: chunk_size + 1 }
+      SmallStep { action, view, at, size, number, chunk_size, room } = step
+      Step { action, view, at, size, number, chunk_size: chunk_size + 1, room }
     })
 
-    pair.compare_request(24, steps, Int(seed) + index)
+    _ = pair.compare_request(24, steps, Int(seed) + index)
   }
 }
 
@@ -233,28 +320,70 @@ test "long requests agree with the plain version" {
   })
 
   var pair = Pair.new(limits)
-  pair.compare_request(400, steps, seed)
+  _ = pair.compare_request(400, steps, seed)
+}
+
+fn any_source(edit rng: random.Rng) -> Source {
+  Source { number: Number.all.get(rng.below(Number.all.size + 1)), at: rng.below(5) }
 }
 
 // Offsets and sizes are mostly small here, so that a step often fits a view that's been narrowed.
 fn nested_step(edit rng: random.Rng) -> Step {
+  route = Route {
+    offset: any_source(edit rng),
+    count: any_source(edit rng),
+    item_size: rng.below(4),
+    base: rng.below(3),
+  }
+
+  actions: List<Action> = [
+    :read_bytes,
+    :read_number,
+    :save,
+    :stream,
+    :stream_into,
+    :part,
+    :rest,
+    :follow(route),
+    :follow(route),
+    :begin_outside,
+  ]
   Step {
-    action: one_of(edit rng, Action.all),
+    action: one_of(edit rng, actions),
     view: one_of(edit rng, [0, 0, 1, 1, 1, 2, 3, rng.below(30)]),
     at: rng.below(one_of(edit rng, [3, 10, 50])),
     size: rng.below(one_of(edit rng, [4, 12, 40])),
     number: one_of(edit rng, Number.all),
     chunk_size: 1 + rng.below(8),
+    room: if rng.below(2) == 0 { rng.below(6) } else { none },
   }
 }
 
-test "views of views, and of earlier requests, agree with the plain version" {
-  var rng = random.new(each(0..12))
-  var pair = Pair.new(Limits { bytes: 10 + rng.below(40), ranges: 1 + rng.below(5), payloads: 2 })
-  for _ in 0..40 {
-    steps = List.filled_by(25, _ => nested_step(edit rng))
-    pair.compare_request(40 + rng.below(20), steps, rng.below(1000))
+test "links, views of views, old views and failing sinks agree with the plain version" {
+  var rng = random.new(each(0..6)), of_links = Set<Text>(), of_streams = Set<Text>()
+  for _ in 0..10 {
+    limits = Limits {
+      bytes: 5 + rng.below(45),
+      ranges: 1 + rng.below(5),
+      payloads: 1 + rng.below(3),
+    }
+
+    var pair = Pair.new(limits)
+    for _ in 0..20 {
+      steps = List.filled_by(30, _ => nested_step(edit rng))
+      for index, outcome in pair.compare_request(40 + rng.below(20), steps, rng.below(1000)) {
+        ending = if outcome is :refused(error) { error.name } else { outcome.name }
+        if steps[index].action is :follow(_) { of_links.add(ending) }
+        if steps[index].action is :stream | :stream_into { of_streams.add(ending) }
+      }
+    }
   }
+
+  // The steps have to reach every way that these calls can end, or they'd compare very little.
+  refusals: List<Text> = ["out_of_bounds", "out_of_scratch", "already_streamed", "wrong_request"]
+  expect of_links.keys().sorted() == (refusals + ["view_of_size"]).sorted()
+  expect of_streams.keys().sorted()
+    == (refusals + ["too_large", "bytes", "chunks", "sink_failed_after"]).sorted()
 }
 
 test "every three steps on five bytes agree with the plain version" {
@@ -269,7 +398,7 @@ test "every three steps on five bytes agree with the plain version" {
   for a in choices {
     for b in choices {
       var pair = Pair.new(limits)
-      for c in choices { pair.compare_request(5, [a, b, c], 0) }
+      for c in choices { _ = pair.compare_request(5, [a, b, c], 0) }
     }
   }
 }
