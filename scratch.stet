@@ -199,6 +199,8 @@ pub spec fn Scratch.has_used(self, position: Int) -> Bool {
   @saved.has(position) or @streamed.has(position)
 }
 
+pub spec fn Scratch.is_saved(self, position: Int) -> Bool { @saved.has(position) }
+
 // Whether a byte is saved with this value.
 pub spec fn Scratch.holds(self, position: Int, byte: u8) -> Bool {
   opaque
