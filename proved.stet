@@ -103,6 +103,48 @@ pub fn check_then_follow(
   (offset, size, target)
 }
 
+pub data Request { at: i128, size: i128, calls: List<Call> }
+
+// Once another request has begun, a view is refused by every call, however many requests come next.
+// Ids only come round after 2^64 of them, which is more than a list can hold.
+pub fn use_old_view(
+  edit reader: Reader,
+  old_view: View,
+  next: Request,
+  later: [Request],
+  call: Call,
+  edit buffer: [u8],
+) {
+  proved require reader.current_request().contains(old_view)
+  claim if call.names(old_view) and buffer.size > 0 { fails }
+
+  _ = reader.begin(next.at, next.size)
+  make_all(edit reader, next.calls, edit buffer)
+  for done, request in later {
+    invariant 1 <= requests_between(old_view, reader.current_request()) <= done + 1
+
+    _ = reader.begin(request.at, request.size) catch _ { continue }
+    make_all(edit reader, request.calls, edit buffer)
+  }
+
+  make(edit reader, call, edit buffer)
+}
+
+spec fn requests_between(earlier: View, later: View) -> Int {
+  difference = later.request_number() - earlier.request_number()
+  if difference < 0 { difference + (1 << 64) } else { difference }
+}
+
+spec fn Call.names(self, view: View) -> Bool {
+  match self {
+    :with_bytes(named) | :save(named) | :stream(named, _) | :stream_into(named) =>
+      identical(named, view)
+    :u8(named, _) | :le16(named, _) | :le32(named, _) | :le64(named, _) => identical(named, view)
+    :be16(named, _) | :be32(named, _) | :be64(named, _) => identical(named, view)
+    :follow(record, _, base) => identical(record, view) or identical(base, view)
+  }
+}
+
 type Zeros {}
 
 Zeros is Memory {
@@ -126,6 +168,7 @@ spec fn agree(a_start: Int, a: [u8], b_start: Int, b: [u8]) -> Bool {
 
 fn make_all(edit reader: Reader, calls: [Call], edit buffer: [u8]) {
   claim reader.keeps_bytes_of(old reader)
+  claim identical(reader.current_request(), (old reader).current_request())
 
   for call in calls {
     make(edit reader, call, edit buffer) catch _ {}

@@ -120,7 +120,13 @@ pub fn Reader.begin(edit self, at: i128, size: i128) -> View fails Error uses Me
     succeeds == (at >= 0 and size >= 0 and at + size <= shared_size)
   }
 
+  claim Memory.size called and Memory.fetch never called
+  claim if fails { fails :out_of_bounds and identical(self, old self) }
   claim if succeeds { result.request_id != old @request.request_id }
+  claim if succeeds {
+    result.request_id == (old @request.request_id + 1) % (1 << 64)
+  }
+
   claim if succeeds {
     every position: Size { not @has_used(position) }
   }
@@ -141,6 +147,7 @@ pub fn Reader.used(self) -> Limits { @scratch.used() }
 // Saves all of a view's bytes, and lends them to `use`.
 pub inline fn Reader.with_bytes<R: Owned, E>(edit self, view: View, use: fn([u8]) -> R fails E) -> R
     fails Error | E uses Memory {
+  claim (fails :wrong_request) == not @request.contains(view)
   claim scratch.fetched_in_order(view.span) except [use]
   claim if fails Error { @is_untouched_since(old self) } except [use]
 
@@ -149,6 +156,7 @@ pub inline fn Reader.with_bytes<R: Owned, E>(edit self, view: View, use: fn([u8]
 
 // Saves all of a view's bytes now. That's quicker than fetching a record's fields one by one.
 pub fn Reader.save(edit self, view: View) fails Error uses Memory {
+  claim (fails :wrong_request) == not @request.contains(view)
   claim has_fetched_only(view, 0, view.size())
   claim if fails { @is_untouched_since(old self) }
   claim if succeeds {
@@ -241,6 +249,10 @@ pub data Link { offset: Field, count: Field, item_size: Size = 1 }
 // from the start of `base`, which is usually the request or the record itself.
 pub inline fn Reader.follow(edit self, record: View, link: Link, base: View) -> View fails Error
     uses Memory {
+  claim if not (@request.contains(record) and @request.contains(base)) {
+    fails :wrong_request and @is_untouched_since(old self)
+  }
+
   claim if succeeds { base.contains(result) }
   claim every Memory.fetch(start, into) returned _ {
     record.field_has(link.offset, start, into.size)
@@ -305,6 +317,7 @@ inline fn Reader.field(edit self, record: View, field: Field) -> u64 fails Error
 pub fn Reader.stream<E>(edit self, payload: View, edit buffer: [u8], sink: fn([u8]) fails E)
     fails Error | E uses Memory {
   require buffer.size > 0
+  claim (fails :wrong_request) == not @request.contains(payload)
   claim scratch.fetched_in_order(payload.span) except [sink]
   claim if fails Error { @is_untouched_since(old self) } except [sink]
 
@@ -314,6 +327,7 @@ pub fn Reader.stream<E>(edit self, payload: View, edit buffer: [u8], sink: fn([u
 // Streams a payload straight into the start of `destination`, with no buffer between them.
 pub fn Reader.stream_into(edit self, payload: View, edit destination: [u8]) fails Error
     uses Memory {
+  claim (fails :wrong_request) == not @request.contains(payload)
   claim scratch.fetched_in_order(payload.span)
   claim if fails { @is_untouched_since(old self) }
   claim if succeeds { payload.size() <= destination.size }
@@ -344,6 +358,8 @@ inline fn Reader.span_of(self, view: View) -> Span fails Error {
 pub spec fn View.start(self) -> Int { @span.start }
 
 pub spec fn View.end(self) -> Int { @span.end }
+
+pub spec fn View.request_number(self) -> Int { @request_id }
 
 pub spec fn Reader.current_request(self) -> View { @request }
 
