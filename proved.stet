@@ -41,6 +41,16 @@ pub fn serve(edit reader: Reader, at: i128, size: i128, calls: [Call], edit buff
   }
 }
 
+// What `with_bytes` lends is the view's saved bytes, all of them and in order.
+pub fn read_bytes(edit reader: Reader, view: View) -> List<u8> {
+  claim reader.keeps_bytes_of(old reader)
+  claim if succeeds {
+    result.size == view.size() and reader.holds_all(view.start(), result)
+  }
+
+  reader.with_bytes(view, bytes => copy bytes)
+}
+
 // Two reads agree about the bytes that they share, whatever calls come between them.
 pub fn read_twice(
   edit reader: Reader,
@@ -55,9 +65,17 @@ pub fn read_twice(
 
   claim if succeeds { agree(first.start(), result.0, second.start(), result.1) }
 
-  earlier = reader.with_bytes(first, bytes => copy bytes)
+  earlier = read_bytes(edit reader, first)
   make_all(edit reader, calls, edit buffer)
-  (earlier, reader.with_bytes(second, bytes => copy bytes))
+  later = read_bytes(edit reader, second)
+  prove reader.holds_all(first.start(), earlier)
+  prove every position in max(first.start(), second.start())..min(first.end(), second.end()) {
+    reader.holds(position, earlier[position - first.start()])
+      and reader.holds(position, later[position - second.start()])
+  }
+
+  proof readonce.byte_has_one_value(reader)
+  (earlier, later)
 }
 
 // So do a read and a payload that's streamed later.
@@ -73,7 +91,7 @@ pub fn read_then_stream(
       and agree(field.start(), result, payload.start(), buffer[..payload.size()])
   }
 
-  earlier = reader.with_bytes(field, bytes => copy bytes)
+  earlier = read_bytes(edit reader, field)
   prove reader.holds_all(field.start(), earlier)
   make_all(edit reader, calls, edit buffer)
   reader.stream_into(payload, edit buffer)

@@ -1,5 +1,7 @@
 // A set of positions, kept as sorted ranges in a table of fixed size. Ranges that touch are merged.
 
+part proofs/counting
+
 // The positions from `start` up to, but not including, `end`.
 pub data Span { start: Size, end: Size } where start <= end
 
@@ -28,12 +30,14 @@ pub type Gap { pub readonly span: Span, pub readonly rank: Size, index: Size }
 
 pub fn RangeSet.new(capacity: Size) -> RangeSet {
   claim every position: Int { not result.has(position) }
+  claim result.capacity() == capacity
 
   RangeSet { ranges: List.filled(capacity, Range { start: 0, end: 0, rank: 0 }), count: 0, size: 0 }
 }
 
 pub fn RangeSet.clear(edit self) {
   claim every position: Int { not @has(position) }
+  claim @capacity() == (old self).capacity()
 
   @count = 0
   @size = 0
@@ -49,6 +53,8 @@ pub inline fn RangeSet.first_gap(self, span: Span) -> Gap {
   }
 
   claim if not span.is_empty() { result.span.start - span.start <= result.rank <= @size }
+  claim every position in result.span.start..result.span.end { not @has(position) }
+  claim result.span.end == span.end or @has(result.span.end)
 
   var index = @first_ending_after(span.start), start = span.start
   if index < @count and @ranges[index].start <= start {
@@ -76,29 +82,34 @@ pub inline fn RangeSet.overlaps(self, span: Span) -> Bool {
     every position in span.start..span.end { not @has(position) }
   }
 
+  claim if result and span.start < span.end { @has_any(span.start, span.end) }
+
   index = @first_ending_after(span.start)
+  prove if index < @count { @has(max(@ranges[index].start, span.start)) }
   index < @count and @ranges[index].start < span.end
 }
 
 // Whether the table has room for a span that isn't empty. One that touches a range needs none.
 pub inline fn RangeSet.has_room_for(self, span: Span) -> Bool {
+  claim if span.start < span.end { result == (@count < @capacity() or @touches(span)) }
+  claim if span.start < span.end { result == (@count_with(span) <= @capacity()) } by {
+    count_with_span(self, span)
+  }
+
   if @count < @ranges.size { return true }
   index = @first_ending_after(span.start - 1)
+  prove if index < @count { @has(max(@ranges[index].start, span.start - 1)) }
   index < @count and @ranges[index].start <= span.end
 }
 
 // Adds a span that the table has room for.
 pub fn RangeSet.add(edit self, span: Span) {
-  claim every position: Int {
-    @has(position) == ((old self).has(position) or span.has(position))
-  }
+  claim @is_union_of(old self, span)
 
   var rest = span
   while not rest.is_empty() {
     invariant span.start <= rest.start and rest.end == span.end
-    invariant every position: Int {
-      @has(position) == ((old self).has(position) or span.start <= position < rest.start)
-    }
+    invariant @is_union_of(old self, Span { start: span.start, end: rest.start })
 
     gap = @first_gap(rest)
     if not gap.span.is_empty() { @fill(gap) }
@@ -109,10 +120,7 @@ pub fn RangeSet.add(edit self, span: Span) {
 // Adds a gap that isn't empty, merging it with the ranges that it touches.
 pub inline fn RangeSet.fill(edit self, gap: Gap) {
   proved require @is_gap(gap)
-  claim every position: Int {
-    @has(position) == ((old self).has(position) or gap.span.has(position))
-  }
-
+  claim @is_union_of(old self, gap.span)
   claim @size == old @size + gap.span.size()
   claim every position in gap.span.start..gap.span.end {
     @ranks(position, gap.rank + (position - gap.span.start))
@@ -161,6 +169,47 @@ pub spec fn Span.has(self, position: Int) -> Bool { @start <= position < @end }
 
 pub spec fn RangeSet.has(self, position: Int) -> Bool {
   any i in 0..@count { @ranges[i].start <= position < @ranges[i].end }
+}
+
+pub spec fn RangeSet.has_any(self, start: Int, end: Int) -> Bool {
+  any position in start..end { @has(position) }
+}
+
+pub spec fn RangeSet.touches(self, span: Span) -> Bool { @has_any(span.start - 1, span.end + 1) }
+
+pub spec fn RangeSet.capacity(self) -> Int { @ranges.size }
+
+// Whether this is an earlier set with a span added, in a table of the same size.
+pub spec fn RangeSet.is_union_of(self, earlier: RangeSet, span: Span) -> Bool {
+  @capacity() == earlier.capacity() and every position: Int {
+    @has(position) == (earlier.has(position) or span.has(position))
+  }
+}
+
+// Every position is below this.
+pub const position_limit = 1 << 56
+
+// How many positions the set would hold with a span added. This and the next count positions one by
+// one, so they don't depend on the totals that the code keeps.
+pub spec fn RangeSet.size_with(self, span: Span) -> Int {
+  opaque
+
+  range_list(0, position_limit).count(position => @has(position) or span.has(position))
+}
+
+// How many separate runs those would form.
+pub spec fn RangeSet.count_with(self, span: Span) -> Int {
+  opaque
+
+  range_list(0, position_limit).count(position => @starts_run_with(span, position))
+}
+
+spec fn RangeSet.starts_run_with(self, span: Span, position: Int) -> Bool {
+  (@has(position) or span.has(position)) and not (@has(position - 1) or span.has(position - 1))
+}
+
+pub spec fn RangeSet.lacking(self, start: Int, end: Int) -> Int {
+  range_list(start, end).count(position => not @has(position))
 }
 
 // No range is empty, and each lies above all the earlier ones without touching them.

@@ -12,6 +12,7 @@ pub type Scratch { saved: RangeSet, bytes: List<u8>, streamed: RangeSet }
 
 pub fn Scratch.new(limits: Limits) -> Scratch {
   claim every position: Int { not result.has_used(position) }
+  claim result.has_limits(limits)
 
   Scratch {
     saved: RangeSet.new(limits.ranges),
@@ -22,6 +23,7 @@ pub fn Scratch.new(limits: Limits) -> Scratch {
 
 pub fn Scratch.clear(edit self) {
   claim every position: Int { not @has_used(position) }
+  claim @has_limits_of(old self)
 
   @saved.clear()
   @streamed.clear()
@@ -44,17 +46,18 @@ pub inline fn Scratch.with_saved<R: Owned, E>(
 
 // Saves a span, and returns where it starts in `bytes`.
 inline fn Scratch.save(edit self, span: Span) -> Size {
+  claim if (old self).refusal_to_save(span) is some(error) { fails error } else { succeeds }
+  claim if succeeds { @has_saved(old self, span) }
   claim fetched_once(old self, self, span)
   claim if fails { Memory.fetch never called and identical(self, old self) }
   claim @keeps_bytes_of(old self) and @holds_what_was_fetched()
-  claim if succeeds {
-    result + span.size() <= @bytes.size and every position in span.start..span.end {
-      @holds(position, @bytes[result + (position - span.start)])
-    }
-  }
+  claim if succeeds { @holds_in_a_row(span, result) }
 
+  proof ranges.size_with_span(@saved, span)
+  proof ranges.count_with_span(@saved, span)
   gap = @saved.first_gap(span)
   if span.is_empty() { return 0 }
+  prove if gap.span.is_empty() { @holds_in_a_row(span, gap.rank - span.size()) }
   if gap.span.is_empty() { return gap.rank - span.size() }
 
   if gap.span == span {
@@ -62,20 +65,28 @@ inline fn Scratch.save(edit self, span: Span) -> Size {
     if @streamed.overlaps(span) { fail Error.already_streamed }
     @check_room(span, span.size())
     @fetch_gap(gap, span.size())
+    prove @holds_in_a_row(span, gap.rank)
     return gap.rank
   }
 
   @save_gaps(span)
-  @saved.first_gap(span).rank - span.size()
+  after = @saved.first_gap(span)
+  prove after.span.is_empty() by {
+    prove if not after.span.is_empty() { not @saved.has(after.span.start) }
+  }
+
+  after.rank - span.size()
 }
 
 fn Scratch.save_gaps(edit self, span: Span) {
+  proved require span.start < span.end
+  claim if (old self).refusal_to_save(span) is some(error) { fails error } else { succeeds }
+  claim if succeeds { @has_saved(old self, span) }
   claim fetched_once(old self, self, span)
   claim if fails { Memory.fetch never called and identical(self, old self) }
   claim @keeps_bytes_of(old self) and @holds_what_was_fetched()
-  claim if succeeds {
-    every position in span.start..span.end { @saved.has(position) }
-  }
+
+  proof ranges.size_with_span(@saved, span)
 
   // All of the span is checked before any of it is fetched, so that a failure changes nothing.
   @check_room(span, @count_missing(span))
@@ -83,9 +94,8 @@ fn Scratch.save_gaps(edit self, span: Span) {
   var rest = span
   while not rest.is_empty() {
     invariant span.start <= rest.start and rest.end == span.end
-    invariant identical(@streamed, old @streamed) and @keeps_bytes_of(old self)
-    invariant @holds_what_was_fetched()
-    invariant every position in span.start..rest.start { @saved.has(position) }
+    invariant @has_saved(old self, Span { start: span.start, end: rest.start })
+    invariant @keeps_bytes_of(old self) and @holds_what_was_fetched()
     invariant fetched_once(old self, self, Span { start: span.start, end: rest.start })
 
     gap = @saved.first_gap(rest)
@@ -106,9 +116,8 @@ inline fn Scratch.fetch_gap(edit self, gap: Gap, size: Size) {
   claim @keeps_bytes_of(old self) and @holds_what_was_fetched()
   claim every Memory.fetch(at, into) returned _ { at == gap.span.start and into.size == size }
   claim Memory.fetch.calls.size <= 1
-  claim every position: Int {
-    @saved.has(position) == ((old self).saved.has(position) or gap.span.has(position))
-  }
+  claim @has_saved(old self, gap.span)
+  claim @holds_in_a_row(gap.span, gap.rank)
 
   end = gap.rank + size
   if gap.rank < @saved.size { @bytes.copy_items(gap.rank, end, @saved.size - gap.rank) }
@@ -120,12 +129,19 @@ inline fn Scratch.fetch_gap(edit self, gap: Gap, size: Size) {
 pub fn Scratch.stream<E>(edit self, span: Span, edit buffer: [u8], sink: fn([u8]) fails E) {
   require buffer.size > 0
 
+  claim if (old self).refusal_to_stream(span) is some(error) {
+    fails Error(error)
+  } else {
+    not (fails Error) and @has_streamed(old self, span)
+  }
+
   claim fetched_once(old self, self, span) except [sink]
   claim if fails Error { Memory.fetch never called and identical(self, old self) } except [sink]
   claim if succeeds and span.size() <= buffer.size {
     @agrees_with(span.start, buffer[..span.size()])
   }
 
+  proof ranges.count_with_span(@streamed, span)
   if span.is_empty() { return }
   _ = @count_missing(span)  // This fails if part of the span is gone.
   if not @streamed.has_room_for(span) { fail Error.out_of_scratch(:payloads) }
@@ -176,16 +192,23 @@ fn Scratch.gather(self, span: Span, edit out: [u8]) {
 
 // Counts the bytes of a span that would have to be fetched, and fails if one has been already.
 fn Scratch.count_missing(self, span: Span) -> Size {
-  claim if succeeds {
-    every position in span.start..span.end { not @is_gone(position) }
+  claim if @has_lost_any(span) {
+    fails Error.already_streamed
+  } else {
+    succeeds and result == @saved.lacking(span.start, span.end)
   }
 
   var missing = 0, rest = span
   while not rest.is_empty() {
+    invariant span.start <= rest.start and rest.end == span.end
     invariant every position in span.start..rest.start { not @is_gone(position) }
+    invariant missing == @saved.lacking(span.start, rest.start)
 
     gap = @saved.first_gap(rest)
     if not gap.span.is_empty() and @streamed.overlaps(gap.span) { fail Error.already_streamed }
+    prove @saved.lacking(rest.start, gap.span.start) == 0
+    prove @saved.lacking(gap.span.start, gap.span.end) == gap.span.size()
+    prove @saved.lacking(span.start, gap.span.start) == missing
     missing += gap.span.size()
     rest = rest.after(gap.span)
   }
@@ -206,6 +229,13 @@ pub spec fn Scratch.holds(self, position: Int, byte: u8) -> Bool {
   opaque
 
   any rank in 0..@saved.size { @saved.ranks(position, rank) and @bytes[rank] == byte }
+}
+
+// Whether a span is saved, and is the slice of `bytes` that starts at `rank`.
+spec fn Scratch.holds_in_a_row(self, span: Span, rank: Int) -> Bool {
+  0 <= rank and rank + span.size() <= @bytes.size and every position in span.start..span.end {
+    @holds(position, @bytes[rank + (position - span.start)])
+  }
 }
 
 // Whether these bytes, which begin at `start`, are the same as any that are saved there.
@@ -231,6 +261,49 @@ spec fn Scratch.holds_what_was_fetched(self) -> Bool {
 
 spec fn Scratch.is_gone(self, position: Int) -> Bool {
   @streamed.has(position) and not @saved.has(position)
+}
+
+spec fn Scratch.has_lost_any(self, span: Span) -> Bool {
+  any position in span.start..span.end { @is_gone(position) }
+}
+
+// Why a span can't be saved, if it can't.
+pub spec fn Scratch.refusal_to_save(self, span: Span) -> Error? {
+  if @has_lost_any(span) { return :already_streamed }
+  if @saved.size_with(span) > @bytes.size { return :out_of_scratch(:bytes) }
+  if @saved.count_with(span) > @saved.capacity() { return :out_of_scratch(:ranges) }
+  none
+}
+
+pub spec fn Scratch.refusal_to_stream(self, span: Span) -> Error? {
+  if @has_lost_any(span) { return :already_streamed }
+  if @streamed.count_with(span) > @streamed.capacity() { return :out_of_scratch(:payloads) }
+  none
+}
+
+// A span has been marked as saved, and nothing else has been marked.
+pub spec fn Scratch.has_saved(self, earlier: Scratch, span: Span) -> Bool {
+  @saved.is_union_of(earlier.saved, span)
+    and @bytes.size == earlier.bytes.size
+    and identical(@streamed, earlier.streamed)
+}
+
+pub spec fn Scratch.has_streamed(self, earlier: Scratch, span: Span) -> Bool {
+  @streamed.is_union_of(earlier.streamed, span)
+    and identical(@saved, earlier.saved)
+    and identical(@bytes, earlier.bytes)
+}
+
+pub spec fn Scratch.has_limits(self, limits: Limits) -> Bool {
+  @bytes.size == limits.bytes
+    and @saved.capacity() == limits.ranges
+    and @streamed.capacity() == limits.payloads
+}
+
+pub spec fn Scratch.has_limits_of(self, earlier: Scratch) -> Bool {
+  @bytes.size == earlier.bytes.size
+    and @saved.capacity() == earlier.saved.capacity()
+    and @streamed.capacity() == earlier.streamed.capacity()
 }
 
 // Each fetch so far lies inside the span, and above all of the earlier ones.

@@ -1,0 +1,97 @@
+// Lemmas that show that a RangeSet's totals are what you get by counting its positions one by one.
+
+part of ranges
+
+spec fn RangeSet.members(self, start: Int, end: Int) -> Int {
+  range_list(start, end).count(position => @has(position))
+}
+
+spec fn RangeSet.runs(self, start: Int, end: Int) -> Int {
+  range_list(start, end).count(position => @has(position) and not @has(position - 1))
+}
+
+// Counts the positions below the first `count` ranges' end.
+proof fn totals_of_first(set: RangeSet, count: Int) {
+  require 0 < count <= set.count
+  decreases count
+  claim set.members(0, set.ranges[count - 1].end) == set.ranges[count - 1].end_rank()
+  claim set.runs(0, set.ranges[count - 1].end) == count
+
+  range = set.ranges[count - 1]
+  below = if count == 1 { 0 } else { set.ranges[count - 2].end }
+  if count > 1 { totals_of_first(set, count - 1) }
+  prove every position in below..range.start { not set.has(position) }
+  prove not set.has(range.start - 1)
+  prove every position in range.start..range.end { set.has(position) }
+  prove set.members(below, range.start) == 0
+  prove set.members(range.start, range.end) == range.end - range.start
+  prove set.members(0, range.start) == range.rank
+  prove set.runs(below, range.start) == 0
+  prove set.runs(range.start, range.start + 1) == 1
+  prove set.runs(range.start + 1, range.end) == 0
+  prove set.runs(0, range.start) == count - 1
+  prove set.runs(0, range.start + 1) == count
+}
+
+proof fn totals(set: RangeSet) {
+  claim set.members(0, position_limit) == set.size
+  claim set.runs(0, position_limit) == set.count
+
+  end = if set.count == 0 { 0 } else { set.ranges[set.count - 1].end }
+  if set.count > 0 { totals_of_first(set, set.count) }
+  prove every position in end..position_limit { not set.has(position) }
+  prove set.members(end, position_limit) == 0
+  prove set.runs(end, position_limit) == 0
+}
+
+proof fn size_with_below(set: RangeSet, span: Span, end: Int) {
+  require end >= 0
+  decreases end
+  claim range_list(0, end).count(position => set.has(position) or span.has(position))
+    == set.members(0, end) + set.lacking(span.start, end.clamp(span.start, span.end))
+
+  if end > 0 { size_with_below(set, span, end - 1) }
+}
+
+pub proof fn size_with_span(set: RangeSet, span: Span) {
+  claim set.size_with(span) == set.size + set.lacking(span.start, span.end)
+
+  totals(set)
+  size_with_below(set, span, position_limit)
+}
+
+proof fn has_a_run(set: RangeSet, start: Int, end: Int) {
+  require start <= end
+  decreases end - start
+  claim if not set.has(start - 1) and set.runs(start, end) == 0 { not set.has_any(start - 1, end) }
+
+  if start < end { has_a_run(set, start, end - 1) }
+}
+
+// A span swallows each run that starts in it or just above it, and starts one unless it joins one.
+proof fn count_with_below(set: RangeSet, span: Span, end: Int) {
+  require end >= 0, span.start < span.end
+  decreases end
+  claim range_list(0, end).count(position => set.starts_run_with(span, position))
+    == set.runs(0, end)
+      - set.runs(span.start, end.clamp(span.start, span.end + 1))
+      + Int(end > span.start and not set.has(span.start - 1))
+
+  if end > 0 { count_with_below(set, span, end - 1) }
+}
+
+pub proof fn count_with_span(set: RangeSet, span: Span) {
+  claim if span.start < span.end and not set.touches(span) { set.count_with(span) == set.count + 1 }
+  claim if set.touches(span) { set.count_with(span) <= set.count }
+  claim if span.start == span.end { set.count_with(span) == set.count }
+
+  totals(set)
+  if span.start < span.end {
+    end = min(span.end + 1, position_limit)
+    count_with_below(set, span, position_limit)
+    has_a_run(set, span.start, end)
+    prove not set.has(position_limit)
+    prove if not set.touches(span) { set.runs(span.start, end) == 0 }
+    prove set.runs(span.start, end) >= 0
+  }
+}
