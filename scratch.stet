@@ -285,7 +285,11 @@ pub spec fn Scratch.refusal_to_stream(self, span: Span) -> Error? {
 pub spec fn Scratch.has_saved(self, earlier: Scratch, span: Span) -> Bool {
   @saved.is_union_of(earlier.saved, span)
     and @bytes.size == earlier.bytes.size
-    and identical(@streamed, earlier.streamed)
+    and @has_same_payloads_as(earlier)
+}
+
+pub spec fn Scratch.has_same_payloads_as(self, earlier: Scratch) -> Bool {
+  identical(@streamed, earlier.streamed)
 }
 
 pub spec fn Scratch.has_streamed(self, earlier: Scratch, span: Span) -> Bool {
@@ -326,4 +330,10 @@ pub spec fn fetched_once(earlier: Scratch, now: Scratch, span: Span) -> Bool {
     and every position: Int {
       if earlier.has_used(position) { now.has_used(position) }
     }
+}
+
+pub proof fn empty_span_is_taken(scratch: Scratch, span: Span) {
+  claim if span.start == span.end { scratch.refusal_to_stream(span) is none }
+
+  ranges.count_with_span(scratch.streamed, span)
 }
