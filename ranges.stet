@@ -189,8 +189,17 @@ pub spec fn RangeSet.is_union_of(self, earlier: RangeSet, span: Span) -> Bool {
 // Every position is below this.
 pub const position_limit = 1 << 56
 
-// How many positions the set would hold with a span added. This and the next count positions one by
-// one, so they don't depend on the totals that the code keeps.
+// These count positions one by one, so they don't depend on the totals that the code keeps.
+
+pub spec fn RangeSet.members(self, start: Int, end: Int) -> Int {
+  range_list(start, end).count(position => @has(position))
+}
+
+pub spec fn RangeSet.runs(self, start: Int, end: Int) -> Int {
+  range_list(start, end).count(position => @has(position) and not @has(position - 1))
+}
+
+// How many positions the set would hold with a span added.
 pub spec fn RangeSet.size_with(self, span: Span) -> Int {
   opaque
 

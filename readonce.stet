@@ -145,7 +145,11 @@ pub fn Reader.begin(edit self, at: i128, size: i128) -> View fails Error uses Me
 }
 
 // How much of each limit this request has used so far.
-pub fn Reader.used(self) -> Limits { @scratch.used() }
+pub fn Reader.used(self) -> Limits {
+  claim @scratch.is_counted_by(result)
+
+  @scratch.used()
+}
 
 // Saves all of a view's bytes, and lends them to `use`.
 pub inline fn Reader.with_bytes<R: Owned, E>(edit self, view: View, use: fn([u8]) -> R fails E) -> R
@@ -170,7 +174,12 @@ pub fn Reader.save(edit self, view: View) fails Error uses Memory {
   claim if (old self).refusal_to_save(view) is some(error) { fails error } else { succeeds }
   claim if succeeds { @has_saved(old self, view) } else { @is_untouched_since(old self) }
 
+  // Saving a view uses up no more bytes than it has, and at most one range.
+  claim @used().bytes <= (old self).used().bytes + view.size()
+  claim @used().ranges <= (old self).used().ranges + 1
+
   @with_bytes(view, _ => {})
+  proof scratch.saving_uses_little(@scratch, old @scratch, view.span)
 }
 
 // Each of these reads the number at offset `at` of a record, which needn't be aligned.

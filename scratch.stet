@@ -1,6 +1,8 @@
 // The record of what one request has fetched. Only this module fetches shared bytes.
 
-import ./ranges { Gap, RangeSet, Span }
+part proofs/room
+
+import ./ranges { Gap, RangeSet, Span, position_limit }
 import ./readonce { Error, Limits, Memory }
 
 // `bytes` has the saved bytes in the order of their positions, with no space between them. So a
@@ -31,6 +33,10 @@ pub fn Scratch.clear(edit self) {
 
 // How much of each limit is in use.
 pub fn Scratch.used(self) -> Limits {
+  claim @is_counted_by(result)
+
+  proof ranges.totals(@saved)
+  proof ranges.totals(@streamed)
   Limits { bytes: @saved.size, ranges: @saved.count, payloads: @streamed.count }
 }
 
@@ -298,6 +304,12 @@ pub spec fn Scratch.has_streamed(self, earlier: Scratch, span: Span) -> Bool {
     and identical(@bytes, earlier.bytes)
 }
 
+pub spec fn Scratch.is_counted_by(self, used: Limits) -> Bool {
+  used.bytes == @saved.members(0, position_limit)
+    and used.ranges == @saved.runs(0, position_limit)
+    and used.payloads == @streamed.runs(0, position_limit)
+}
+
 pub spec fn Scratch.has_limits(self, limits: Limits) -> Bool {
   @bytes.size == limits.bytes
     and @saved.capacity() == limits.ranges
@@ -330,10 +342,4 @@ pub spec fn fetched_once(earlier: Scratch, now: Scratch, span: Span) -> Bool {
     and every position: Int {
       if earlier.has_used(position) { now.has_used(position) }
     }
-}
-
-pub proof fn empty_span_is_taken(scratch: Scratch, span: Span) {
-  claim if span.start == span.end { scratch.refusal_to_stream(span) is none }
-
-  ranges.count_with_span(scratch.streamed, span)
 }

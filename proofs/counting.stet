@@ -2,14 +2,6 @@
 
 part of ranges
 
-spec fn RangeSet.members(self, start: Int, end: Int) -> Int {
-  range_list(start, end).count(position => @has(position))
-}
-
-spec fn RangeSet.runs(self, start: Int, end: Int) -> Int {
-  range_list(start, end).count(position => @has(position) and not @has(position - 1))
-}
-
 // Counts the positions below the first `count` ranges' end.
 proof fn totals_of_first(set: RangeSet, count: Int) {
   require 0 < count <= set.count
@@ -33,7 +25,7 @@ proof fn totals_of_first(set: RangeSet, count: Int) {
   prove set.runs(0, range.start + 1) == count
 }
 
-proof fn totals(set: RangeSet) {
+pub proof fn totals(set: RangeSet) {
   claim set.members(0, position_limit) == set.size
   claim set.runs(0, position_limit) == set.count
 
@@ -94,4 +86,16 @@ pub proof fn count_with_span(set: RangeSet, span: Span) {
     prove if not set.touches(span) { set.runs(span.start, end) == 0 }
     prove set.runs(span.start, end) >= 0
   }
+}
+
+// A span adds no more positions than it has, and at most one run.
+pub proof fn growth_is_bounded(now: RangeSet, earlier: RangeSet, span: Span) {
+  require now.is_union_of(earlier, span)
+  claim now.size <= earlier.size + span.size() and now.count <= earlier.count + 1
+
+  totals(now)
+  size_with_span(earlier, span)
+  count_with_span(earlier, span)
+  prove now.members(0, position_limit) == earlier.size_with(span)
+  prove now.runs(0, position_limit) == earlier.count_with(span)
 }

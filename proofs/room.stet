@@ -1,0 +1,31 @@
+// Lemmas that show that the scratch space takes a span whenever it plainly has room.
+
+part of scratch
+
+pub proof fn empty_span_is_taken(scratch: Scratch, span: Span) {
+  claim if span.start == span.end { scratch.refusal_to_stream(span) is none }
+
+  ranges.count_with_span(scratch.streamed, span)
+}
+
+pub proof fn small_span_is_taken(scratch: Scratch, limits: Limits, span: Span) {
+  require scratch.has_limits(limits), scratch.used().payloads == 0
+  claim if scratch.used().bytes + span.size() <= limits.bytes
+      and scratch.used().ranges < limits.ranges {
+    scratch.refusal_to_save(span) is none
+  }
+
+  claim if limits.payloads > 0 { scratch.refusal_to_stream(span) is none }
+
+  ranges.size_with_span(scratch.saved, span)
+  ranges.count_with_span(scratch.saved, span)
+  ranges.count_with_span(scratch.streamed, span)
+}
+
+pub proof fn saving_uses_little(now: Scratch, earlier: Scratch, span: Span) {
+  require now.has_saved(earlier, span)
+  claim now.used().bytes <= earlier.used().bytes + span.size()
+  claim now.used().ranges <= earlier.used().ranges + 1
+
+  ranges.growth_is_bounded(now.saved, earlier.saved, span)
+}
