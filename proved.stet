@@ -20,8 +20,10 @@ pub type Call =
 type SinkFailed {}
 
 // Whatever calls a service makes, and whichever of them fail, no byte is fetched twice, and none is
-// fetched from outside the request.
+// fetched from outside the request. No call panics or hangs.
 pub fn serve(edit reader: Reader, at: i128, size: i128, calls: [Call], edit buffer: [u8]) {
+  claim never panics
+  claim terminates
   claim has_fetched_no_byte_twice()
   claim every Memory.fetch(start, into) returned _ {
     at <= start and start + into.size <= at + size

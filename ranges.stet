@@ -91,7 +91,7 @@ pub inline fn RangeSet.overlaps(self, span: Span) -> Bool {
 
 // Whether the table has room for a span that isn't empty. One that touches a range needs none.
 pub inline fn RangeSet.has_room_for(self, span: Span) -> Bool {
-  claim if span.start < span.end { result == (@count < @capacity() or @touches(span)) }
+  claim if span.start < span.end { result == @has_slot_for(span) }
   claim if span.start < span.end { result == (@count_with(span) <= @capacity()) } by {
     count_with_span(self, span)
   }
@@ -104,22 +104,26 @@ pub inline fn RangeSet.has_room_for(self, span: Span) -> Bool {
 
 // Adds a span that the table has room for.
 pub fn RangeSet.add(edit self, span: Span) {
+  proved require @has_slot_for(span)
   claim @is_union_of(old self, span)
 
   var rest = span
   while not rest.is_empty() {
     invariant span.start <= rest.start and rest.end == span.end
     invariant @is_union_of(old self, Span { start: span.start, end: rest.start })
+    invariant @has_slot_for(rest)
+    decreases rest.size()
 
     gap = @first_gap(rest)
     if not gap.span.is_empty() { @fill(gap) }
+    prove @has(gap.span.end - 1)
     rest = rest.after(gap.span)
   }
 }
 
 // Adds a gap that isn't empty, merging it with the ranges that it touches.
 pub inline fn RangeSet.fill(edit self, gap: Gap) {
-  proved require @is_gap(gap)
+  proved require @is_gap(gap) and @has_slot_for(gap.span)
   claim @is_union_of(old self, gap.span)
   claim @size == old @size + gap.span.size()
   claim every position in gap.span.start..gap.span.end {
@@ -132,6 +136,7 @@ pub inline fn RangeSet.fill(edit self, gap: Gap) {
     }
   }
 
+  proof gap_cannot_overflow(self, gap)
   Gap { span, rank, index } = gap
   joins_below = index > 0 and @ranges[index - 1].end == span.start
   joins_above = index < @count and @ranges[index].start == span.end
@@ -178,6 +183,10 @@ pub spec fn RangeSet.has_any(self, start: Int, end: Int) -> Bool {
 pub spec fn RangeSet.touches(self, span: Span) -> Bool { @has_any(span.start - 1, span.end + 1) }
 
 pub spec fn RangeSet.capacity(self) -> Int { @ranges.size }
+
+pub spec fn RangeSet.has_slot_for(self, span: Span) -> Bool {
+  @count < @capacity() or @touches(span)
+}
 
 // Whether this is an earlier set with a span added, in a table of the same size.
 pub spec fn RangeSet.is_union_of(self, earlier: RangeSet, span: Span) -> Bool {

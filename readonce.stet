@@ -67,6 +67,7 @@ pub fn View.size(self) -> Size { @span.size() }
 
 // Returns the `size` bytes at offset `at`. Any integers will do, so pass the client's as they are.
 pub inline fn View.part(self, at: i128, size: i128) -> View fails Error {
+  claim never panics
   claim succeeds == (at >= 0 and size >= 0 and at + size <= @size())
   claim if succeeds {
     result.span.start == @span.start + at and result.size() == size
@@ -81,6 +82,7 @@ pub inline fn View.part(self, at: i128, size: i128) -> View fails Error {
 
 // Returns everything from offset `at` on.
 pub fn View.rest(self, at: i128) -> View fails Error {
+  claim never panics
   claim succeeds == (0 <= at <= @size())
   claim if succeeds {
     @contains(result) and result.span.end == @span.end and result.size() == @size() - at
@@ -146,6 +148,7 @@ pub fn Reader.begin(edit self, at: i128, size: i128) -> View fails Error uses Me
 
 // How much of each limit this request has used so far.
 pub fn Reader.used(self) -> Limits {
+  claim never panics
   claim @scratch.is_counted_by(result)
 
   @scratch.used()

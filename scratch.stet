@@ -103,9 +103,14 @@ fn Scratch.save_gaps(edit self, span: Span) {
     invariant @has_saved(old self, Span { start: span.start, end: rest.start })
     invariant @keeps_bytes_of(old self) and @holds_what_was_fetched()
     invariant fetched_once(old self, self, Span { start: span.start, end: rest.start })
+    invariant @saved.has_slot_for(rest)
+    invariant @saved.size == old @saved.size + (old @saved).lacking(span.start, rest.start)
+    decreases rest.size()
 
     gap = @saved.first_gap(rest)
+    proof ranges.gap_is_counted(old @saved, span, rest.start, gap.span)
     if not gap.span.is_empty() { @fetch_gap(gap, gap.span.size()) }
+    prove @saved.has(gap.span.end - 1)
     rest = rest.after(gap.span)
   }
 }
@@ -119,10 +124,12 @@ inline fn Scratch.check_room(self, span: Span, missing: Size) {
 // `size` is the gap's, and is passed apart from it so that it can be a constant.
 inline fn Scratch.fetch_gap(edit self, gap: Gap, size: Size) {
   proved require @saved.is_gap(gap) and size == gap.span.size()
+  proved require @saved.has_slot_for(gap.span) and @saved.size + size <= @bytes.size
   claim @keeps_bytes_of(old self) and @holds_what_was_fetched()
   claim every Memory.fetch(at, into) returned _ { at == gap.span.start and into.size == size }
   claim Memory.fetch.calls.size <= 1
   claim @has_saved(old self, gap.span)
+  claim @saved.size == old @saved.size + size
   claim @holds_in_a_row(gap.span, gap.rank)
 
   end = gap.rank + size
@@ -212,9 +219,7 @@ fn Scratch.count_missing(self, span: Span) -> Size {
 
     gap = @saved.first_gap(rest)
     if not gap.span.is_empty() and @streamed.overlaps(gap.span) { fail Error.already_streamed }
-    prove @saved.lacking(rest.start, gap.span.start) == 0
-    prove @saved.lacking(gap.span.start, gap.span.end) == gap.span.size()
-    prove @saved.lacking(span.start, gap.span.start) == missing
+    proof ranges.gap_is_counted(@saved, span, rest.start, gap.span)
     missing += gap.span.size()
     rest = rest.after(gap.span)
   }

@@ -99,3 +99,26 @@ pub proof fn growth_is_bounded(now: RangeSet, earlier: RangeSet, span: Span) {
   prove now.members(0, position_limit) == earlier.size_with(span)
   prove now.runs(0, position_limit) == earlier.count_with(span)
 }
+
+// The first gap at or above `from` adds its size to what a span lacks.
+pub proof fn gap_is_counted(set: RangeSet, span: Span, from: Int, gap: Span) {
+  require span.start <= from <= gap.start, gap.end <= span.end
+  require every position in from..gap.start { set.has(position) }
+  require every position in gap.start..gap.end { not set.has(position) }
+  claim set.lacking(span.start, gap.end) == set.lacking(span.start, from) + gap.size()
+  claim set.lacking(span.start, gap.end) <= set.lacking(span.start, span.end)
+
+  prove set.lacking(from, gap.start) == 0
+  prove set.lacking(gap.start, gap.end) == gap.size()
+  prove set.lacking(span.start, gap.start) == set.lacking(span.start, from)
+}
+
+proof fn gap_cannot_overflow(set: RangeSet, gap: Gap) {
+  require set.is_gap(gap)
+  claim set.size + gap.span.size() <= position_limit
+
+  size_with_span(set, gap.span)
+  prove every position in gap.span.start..gap.span.end { not set.has(position) }
+  prove set.lacking(gap.span.start, gap.span.end) == gap.span.size()
+  prove set.size_with(gap.span) <= position_limit
+}
