@@ -1,6 +1,7 @@
 // Laws about whole requests. This file is only here for its proofs, and users can't import it.
 
 import ./readonce { Limits, Link, Memory, Reader, View, has_fetched_no_byte_twice }
+import ./scratch { Scratch }
 
 // Each call that a service can make during a request, with any arguments at all.
 pub type Call =
@@ -51,6 +52,42 @@ pub fn read_bytes(edit reader: Reader, view: View) -> List<u8> {
   }
 
   reader.with_bytes(view, bytes => copy bytes)
+}
+
+// A sink gets all of its payload, in order, unless it fails. Each byte is the saved one if there is
+// one, and otherwise is just what was fetched.
+pub fn stream_bytes(edit reader: Reader, payload: View, edit buffer: [u8], bad_byte: u8) -> Int {
+  proved require buffer.size > 0
+  claim if succeeds { result == payload.size() }
+  claim before receive(offset, chunk, _) {
+    chunk.size > 0 and offset + chunk.size <= payload.size()
+  }
+
+  // Each chunk is what was just gathered, from the place where the earlier chunks end.
+  claim before receive(offset, chunk, _) {
+    last Scratch.gather(_, span, filled) returned _
+      and span.start == payload.start() + offset
+      and filled == chunk
+  }
+
+  claim before receive(_, _, _) {
+    last Scratch.gather(_, span, filled) returned _
+      and (old reader).is_source_of(span.start, filled)
+      and (old reader).agrees_with(span.start, filled)
+  }
+
+  var received = 0
+  reader.stream(payload, edit buffer, chunk => {
+    receive(received, chunk, bad_byte)
+    received += chunk.size
+  })
+
+  received
+}
+
+// The offset is only here for the claims above.
+fn receive(_offset: Int, chunk: [u8], bad_byte: u8) {
+  if chunk.has(bad_byte) { fail SinkFailed {} }
 }
 
 // Two reads agree about the bytes that they share, whatever calls come between them.

@@ -152,6 +152,7 @@ pub fn Scratch.stream<E>(edit self, span: Span, edit buffer: [u8], sink: fn([u8]
   claim if fails Error { Memory.fetch never called and identical(self, old self) } except [sink]
   claim if succeeds and span.size() <= buffer.size {
     @agrees_with(span.start, buffer[..span.size()])
+      and @is_source_of(span.start, buffer[..span.size()])
   }
 
   proof ranges.count_with_span(@streamed, span)
@@ -177,6 +178,7 @@ pub fn Scratch.stream<E>(edit self, span: Span, edit buffer: [u8], sink: fn([u8]
 fn Scratch.gather(self, span: Span, edit out: [u8]) {
   require out.size == span.size()
   claim @agrees_with(span.start, out)
+  claim @is_source_of(span.start, out)
   claim fetched_in_order(span)
   claim every Memory.fetch(at, into) returned _ {
     every position in at..at + into.size { not @saved.has(position) }
@@ -186,6 +188,7 @@ fn Scratch.gather(self, span: Span, edit out: [u8]) {
   while not rest.is_empty() {
     invariant span.start <= rest.start and rest.end == span.end
     invariant @agrees_with(span.start, out[..rest.start - span.start])
+    invariant @is_source_of(span.start, out[..rest.start - span.start])
     invariant fetched_in_order(Span { start: span.start, end: rest.start })
     invariant every Memory.fetch(at, into) returned _ {
       every position in at..at + into.size { not @saved.has(position) }
@@ -237,9 +240,14 @@ pub spec fn Scratch.is_saved(self, position: Int) -> Bool { @saved.has(position)
 
 // Whether a byte is saved with this value.
 pub spec fn Scratch.holds(self, position: Int, byte: u8) -> Bool {
+  is_stored(@saved, @bytes, position, byte)
+}
+
+// This takes only the fields that it reads, so that a proof can see that streaming leaves it alone.
+spec fn is_stored(saved: RangeSet, bytes: [u8], position: Int, byte: u8) -> Bool {
   opaque
 
-  any rank in 0..@saved.size { @saved.ranks(position, rank) and @bytes[rank] == byte }
+  any rank in 0..min(saved.size, bytes.size) { saved.ranks(position, rank) and bytes[rank] == byte }
 }
 
 // Whether a span is saved, and is the slice of `bytes` that starts at `rank`.
@@ -255,6 +263,24 @@ pub spec fn Scratch.agrees_with(self, start: Int, bytes: [u8]) -> Bool {
     every byte: u8 {
       if @holds(start + offset, byte) { bytes[offset] == byte }
     }
+  }
+}
+
+// Whether each of these bytes is the one that's saved there, or else is what a fetch got from
+// there.
+pub spec fn Scratch.is_source_of(self, start: Int, bytes: [u8]) -> Bool {
+  every offset in 0..bytes.size {
+    if @is_saved(start + offset) {
+      @holds(start + offset, bytes[offset])
+    } else {
+      was_fetched(start + offset, bytes[offset])
+    }
+  }
+}
+
+pub spec fn was_fetched(position: Int, byte: u8) -> Bool {
+  any Memory.fetch(at, into) returned _ {
+    at <= position < at + into.size and into[position - at] == byte
   }
 }
 
