@@ -1,7 +1,7 @@
 // Laws about whole requests. This file is only here for its proofs, and users can't import it.
 
 import ./readonce { Limits, Link, Memory, Reader, View, has_fetched_no_byte_twice }
-import ./scratch { Scratch }
+import ./scratch { Scratch, was_fetched }
 
 // Each call that a service can make during a request, with any arguments at all.
 pub type Call =
@@ -46,12 +46,38 @@ pub fn serve(edit reader: Reader, at: i128, size: i128, calls: [Call], edit buff
 
 // What `with_bytes` lends is the view's saved bytes, all of them and in order.
 pub fn read_bytes(edit reader: Reader, view: View) -> List<u8> {
-  claim reader.keeps_bytes_of(old reader)
+  claim reader.keeps_bytes_of(old reader) and reader.has_fetched_all_saved_since(old reader)
   claim if succeeds {
     result.size == view.size() and reader.holds_all(view.start(), result)
   }
 
   reader.with_bytes(view, bytes => copy bytes)
+}
+
+// One request never sees the bytes of another. Whatever the Reader held before, each byte that's
+// read was fetched from its place after this request began.
+pub fn read_in_new_request(
+  edit reader: Reader,
+  at: i128,
+  size: i128,
+  calls: [Call],
+  view: View,
+  edit buffer: [u8],
+) -> List<u8> {
+  claim if succeeds {
+    every offset, byte in result { was_fetched(view.start() + offset, byte) }
+  }
+
+  _ = reader.begin(at, size)
+  for call in calls {
+    invariant every position: Size, byte: u8 {
+      if reader.holds(position, byte) { was_fetched(position, byte) }
+    }
+
+    make(edit reader, call, edit buffer) catch _ {}
+  }
+
+  read_bytes(edit reader, view)
 }
 
 // A sink gets all of its payload, in order, unless it fails. Each byte is the saved one if there is
@@ -271,6 +297,7 @@ fn make_all(edit reader: Reader, calls: [Call], edit buffer: [u8]) {
 
 fn make(edit reader: Reader, call: Call, edit buffer: [u8]) {
   claim reader.keeps_bytes_of(old reader) and reader.fetched_once_since(old reader)
+  claim reader.has_fetched_all_saved_since(old reader)
 
   match call {
     :with_bytes(view) => _ = reader.with_bytes(view, bytes => bytes.size)

@@ -104,6 +104,7 @@ pub unique type Reader { scratch: Scratch, request: View }
   // Until the next request, a byte that's been saved keeps its value, and none is fetched again.
   claim every pub method except [begin] { @keeps_bytes_of(old self) }
   claim every pub method except [begin] { @fetched_once_since(old self) }
+  claim every pub method { @has_fetched_all_saved_since(old self) }
   claim every pub method { @has_limits_of(old self) }
 
 // Allocates the scratch space, which every request then reuses.
@@ -324,6 +325,7 @@ pub inline fn Reader.follow(edit self, record: View, link: Link, base: View) -> 
 
 inline fn Reader.field(edit self, record: View, field: Field) -> u64 fails Error {
   claim @keeps_bytes_of(old self) and @fetched_once_since(old self)
+  claim @has_fetched_all_saved_since(old self)
   claim if succeeds { @holds_field(record, field, result) }
   claim if (old self).refusal_of_field(record, field) is some(e) { fails e } else { succeeds }
   claim if fails { @is_untouched_since(old self) }
@@ -438,6 +440,10 @@ pub spec fn Reader.agrees_with(self, start: Int, bytes: [u8]) -> Bool {
 
 pub spec fn Reader.keeps_bytes_of(self, earlier: Reader) -> Bool {
   @scratch.keeps_bytes_of(earlier.scratch)
+}
+
+pub spec fn Reader.has_fetched_all_saved_since(self, earlier: Reader) -> Bool {
+  @scratch.has_fetched_all_saved_since(earlier.scratch)
 }
 
 // Whether a record's field is saved with this value.

@@ -57,6 +57,7 @@ inline fn Scratch.save(edit self, span: Span) -> Size {
   claim fetched_once(old self, self, span)
   claim if fails { Memory.fetch never called and identical(self, old self) }
   claim @keeps_bytes_of(old self) and @holds_what_was_fetched()
+  claim @has_fetched_all_saved_since(old self)
   claim if succeeds { @holds_in_a_row(span, result) }
 
   proof ranges.size_with_span(@saved, span)
@@ -91,6 +92,7 @@ fn Scratch.save_gaps(edit self, span: Span) {
   claim fetched_once(old self, self, span)
   claim if fails { Memory.fetch never called and identical(self, old self) }
   claim @keeps_bytes_of(old self) and @holds_what_was_fetched()
+  claim @has_fetched_all_saved_since(old self)
 
   proof ranges.size_with_span(@saved, span)
 
@@ -102,6 +104,7 @@ fn Scratch.save_gaps(edit self, span: Span) {
     invariant span.start <= rest.start and rest.end == span.end
     invariant @has_saved(old self, Span { start: span.start, end: rest.start })
     invariant @keeps_bytes_of(old self) and @holds_what_was_fetched()
+    invariant @has_fetched_all_saved_since(old self)
     invariant fetched_once(old self, self, Span { start: span.start, end: rest.start })
     invariant @saved.has_slot_for(rest)
     invariant @saved.size == old @saved.size + (old @saved).lacking(span.start, rest.start)
@@ -126,8 +129,9 @@ inline fn Scratch.fetch_gap(edit self, gap: Gap, size: Size) {
   proved require @saved.is_gap(gap) and size == gap.span.size()
   proved require @saved.has_slot_for(gap.span) and @saved.size + size <= @bytes.size
   claim @keeps_bytes_of(old self) and @holds_what_was_fetched()
+  claim @has_fetched_all_saved_since(old self)
   claim every Memory.fetch(at, into) returned _ { at == gap.span.start and into.size == size }
-  claim Memory.fetch.calls.size <= 1
+  claim Memory.fetch.calls.size == 1
   claim @has_saved(old self, gap.span)
   claim @saved.size == old @saved.size + size
   claim @holds_in_a_row(gap.span, gap.rank)
@@ -136,6 +140,14 @@ inline fn Scratch.fetch_gap(edit self, gap: Gap, size: Size) {
   if gap.rank < @saved.size { @bytes.copy_items(gap.rank, end, @saved.size - gap.rank) }
   Memory.fetch(gap.span.start, edit @bytes[gap.rank..end])
   @saved.fill(gap)
+
+  // These spare the proofs a long search.
+  prove @holds_in_a_row(gap.span, gap.rank)
+  prove every offset in 0..size { @holds(gap.span.start + offset, @bytes[gap.rank + offset]) }
+  prove @keeps_bytes_of(old self)
+  prove every position in gap.span.start..gap.span.end {
+    was_fetched(position, @bytes[gap.rank + (position - gap.span.start)])
+  }
 }
 
 // Passes a span to `sink` a buffer at a time, and records that its unsaved bytes are gone.
@@ -287,6 +299,14 @@ pub spec fn was_fetched(position: Int, byte: u8) -> Bool {
 pub spec fn Scratch.keeps_bytes_of(self, earlier: Scratch) -> Bool {
   every position: Size, byte: u8 {
     if earlier.holds(position, byte) { @holds(position, byte) }
+  }
+}
+
+// Each byte that has been saved since then is what a fetch got from its position, and so isn't
+// something that was left in the scratch space.
+pub spec fn Scratch.has_fetched_all_saved_since(self, earlier: Scratch) -> Bool {
+  every position: Size, byte: u8 {
+    if @holds(position, byte) and not earlier.holds(position, byte) { was_fetched(position, byte) }
   }
 }
 
