@@ -30,6 +30,17 @@ pub fn serve(edit reader: Reader, at: i128, size: i128, calls: [Call], edit buff
     at <= start and start + into.size <= at + size
   }
 
+  // This is judged as each fetch starts, so it also covers one in which the provider panics.
+  claim before Memory.fetch(start, into) {
+    at <= start
+      and start + into.size <= at + size
+      and every Memory.fetch(earlier, bytes) returned _ {
+        every position in start..start + into.size {
+          not (earlier <= position < earlier + bytes.size)
+        }
+      }
+  }
+
   _ = reader.begin(at, size)
   for call in calls {
     // Each byte fetched so far is marked as used, and no call fetches a byte that's marked.

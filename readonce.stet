@@ -63,7 +63,11 @@ Error is Shown {
 // fetches none. Use it only with the Reader that it came from.
 pub type View { span: Span, request_id: u64 }
 
-pub fn View.size(self) -> Size { @span.size() }
+pub fn View.size(self) -> Size {
+  claim result == @end() - @start()
+
+  @span.size()
+}
 
 // Returns the `size` bytes at offset `at`. Any integers will do, so pass the client's as they are.
 pub inline fn View.part(self, at: i128, size: i128) -> View fails Error {
@@ -287,6 +291,16 @@ pub inline fn Reader.follow(edit self, record: View, link: Link, base: View) -> 
   }
 
   claim @has_same_payloads_as(old self)
+
+  // Both fields are saved, and the result is just what they point to.
+  claim if succeeds {
+    any offset: u64, count: u64 {
+      @holds_field(record, link.offset, offset)
+        and @holds_field(record, link.count, count)
+        and result.start() == base.start() + offset
+        and result.end() == result.start() + count * link.item_size
+    }
+  }
 
   // If the service has already read the offset or the count, that's the value that's followed.
   claim if succeeds {
