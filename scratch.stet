@@ -64,7 +64,6 @@ inline fn Scratch.save(edit self, span: Span) -> Size {
   proof ranges.count_with_span(@saved, span)
   gap = @saved.first_gap(span)
   if span.is_empty() { return 0 }
-  prove if gap.span.is_empty() { @holds_in_a_row(span, gap.rank - span.size()) }
   if gap.span.is_empty() { return gap.rank - span.size() }
 
   if gap.span == span {
@@ -198,8 +197,6 @@ fn Scratch.gather(self, span: Span, edit out: [u8]) {
 
   var rest = span
   while not rest.is_empty() {
-    invariant span.start <= rest.start and rest.end == span.end
-    invariant @agrees_with(span.start, out[..rest.start - span.start])
     invariant @is_source_of(span.start, out[..rest.start - span.start])
     invariant fetched_in_order(Span { start: span.start, end: rest.start })
     invariant every Memory.fetch(at, into) returned _ {

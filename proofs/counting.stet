@@ -2,7 +2,7 @@
 
 part of ranges
 
-// Counts the positions below the first `count` ranges' end.
+// Counts the positions and the runs up to the end of the first `count` ranges.
 proof fn totals_of_first(set: RangeSet, count: Int) {
   require 0 < count <= set.count
   decreases count
@@ -13,16 +13,10 @@ proof fn totals_of_first(set: RangeSet, count: Int) {
   below = if count == 1 { 0 } else { set.ranges[count - 2].end }
   if count > 1 { totals_of_first(set, count - 1) }
   prove every position in below..range.start { not set.has(position) }
-  prove not set.has(range.start - 1)
-  prove every position in range.start..range.end { set.has(position) }
   prove set.members(below, range.start) == 0
   prove set.members(range.start, range.end) == range.end - range.start
-  prove set.members(0, range.start) == range.rank
   prove set.runs(below, range.start) == 0
-  prove set.runs(range.start, range.start + 1) == 1
   prove set.runs(range.start + 1, range.end) == 0
-  prove set.runs(0, range.start) == count - 1
-  prove set.runs(0, range.start + 1) == count
 }
 
 pub proof fn totals(set: RangeSet) {
@@ -31,7 +25,6 @@ pub proof fn totals(set: RangeSet) {
 
   end = if set.count == 0 { 0 } else { set.ranges[set.count - 1].end }
   if set.count > 0 { totals_of_first(set, set.count) }
-  prove every position in end..position_limit { not set.has(position) }
   prove set.members(end, position_limit) == 0
   prove set.runs(end, position_limit) == 0
 }
@@ -52,6 +45,7 @@ pub proof fn size_with_span(set: RangeSet, span: Span) {
   size_with_below(set, span, position_limit)
 }
 
+// If no run starts in a stretch or reaches into it from below, the set has none of it.
 proof fn has_a_run(set: RangeSet, start: Int, end: Int) {
   require start <= end
   decreases end - start
@@ -82,9 +76,6 @@ pub proof fn count_with_span(set: RangeSet, span: Span) {
     end = min(span.end + 1, position_limit)
     count_with_below(set, span, position_limit)
     has_a_run(set, span.start, end)
-    prove not set.has(position_limit)
-    prove if not set.touches(span) { set.runs(span.start, end) == 0 }
-    prove set.runs(span.start, end) >= 0
   }
 }
 
@@ -108,17 +99,14 @@ pub proof fn gap_is_counted(set: RangeSet, span: Span, from: Int, gap: Span) {
   claim set.lacking(span.start, gap.end) == set.lacking(span.start, from) + gap.size()
   claim set.lacking(span.start, gap.end) <= set.lacking(span.start, span.end)
 
-  prove set.lacking(from, gap.start) == 0
   prove set.lacking(gap.start, gap.end) == gap.size()
-  prove set.lacking(span.start, gap.start) == set.lacking(span.start, from)
 }
 
+// A set can't hold more positions than there are.
 proof fn gap_cannot_overflow(set: RangeSet, gap: Gap) {
   require set.is_gap(gap)
   claim set.size + gap.span.size() <= position_limit
 
   size_with_span(set, gap.span)
-  prove every position in gap.span.start..gap.span.end { not set.has(position) }
   prove set.lacking(gap.span.start, gap.span.end) == gap.span.size()
-  prove set.size_with(gap.span) <= position_limit
 }

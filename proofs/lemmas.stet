@@ -2,7 +2,7 @@
 
 part of readonce
 
-pub proof fn byte_has_one_value(reader: Reader) {
+proof fn byte_has_one_value(reader: Reader) {
   claim every position: Size, a: u8, b: u8 {
     if reader.holds(position, a) and reader.holds(position, b) { a == b }
   }
