@@ -209,6 +209,13 @@ test "a sink that fails stops the stream, which can't be started again" {
   expect Memory.bytes_fetched() == 4
 }
 
+test "bytes that were lent to a closure that fails stay saved" {
+  var reader = Reader.new()
+  record = reader.begin(0, 64).part(8, 2)
+  expect reader.with_bytes(record, bytes => if bytes[0] == 8 { fail DiskFull {} }) fails DiskFull {}
+  expect reader.be16(record, 0) == 0x0809 and Memory.bytes_fetched_again() == 0
+}
+
 test "a payload goes straight into a destination that it fits" {
   var reader = Reader.new(), destination = [u8(99); 4]
   request = reader.begin(0, 64)
