@@ -197,7 +197,9 @@ fn Scratch.gather(self, span: Span, edit out: [u8]) {
 
   var rest = span
   while not rest.is_empty() {
+    // The second of these follows from the first, but only by a long search.
     invariant @is_source_of(span.start, out[..rest.start - span.start])
+    invariant @agrees_with(span.start, out[..rest.start - span.start])
     invariant fetched_in_order(Span { start: span.start, end: rest.start })
     invariant every Memory.fetch(at, into) returned _ {
       every position in at..at + into.size { not @saved.has(position) }
