@@ -14,8 +14,8 @@
 
 ## Other rules
 - Ranges that touch count as one against `Limits.ranges`, and payloads that touch as one against `Limits.payloads`. An empty read or payload counts for nothing.
-- If several failures apply to a read, `already_streamed` comes first, then the limit on bytes, and then the limit on ranges.
+- If several failures apply to a read or a stream, the order is `out_of_bounds`, `wrong_request`, `too_large`, `already_streamed`, the limit on bytes, and the limit on ranges or payloads. `follow` checks that both of its views are this request's, then reads the offset, and then the count.
 - If a sink fails, all of its payload counts as streamed, even the part that it never got.
 - A `begin` that's refused leaves the previous request open.
-- A view of an earlier request is refused. Another Reader's view may not be noticed, but can't lead outside the current request.
+- A view of an earlier request is refused, even as a link's base. It can still be narrowed, but its parts are refused too. Another Reader's view may not be noticed, but can't lead outside the current request.
 - A fetch can't fail, so the shared memory mustn't shrink or be unmapped during a request.

@@ -55,24 +55,30 @@ Implement the `Memory` port, whose `size()` says how much is shared and whose `f
 demo/ is an upload service, beside a careless one that the client fools. Build it with `stet build demo/main.stet -o tmp/demo`.
 
 ## What's proved
-These hold for any bytes that the client supplies, and any series of calls, including calls that fail. proved.stet states the main ones.
-- No byte is fetched twice in a request, and none is fetched from outside it.
-- A byte is saved as it was fetched, and keeps that value until the next request, which starts with nothing saved.
-- Two reads agree about the bytes that they share, and so does a payload that's later copied by `stream_into`.
-- `part` and `rest` succeed exactly when they stay inside their view. `follow` stays inside its base, and uses the same offset and count that any earlier read of those fields gave.
-- `with_bytes`, `stream` and `stream_into` fetch only bytes of the view that they're given. If the Reader refuses one, it has fetched nothing and changed nothing.
-- Beginning a request, reading it and streaming it never allocate, unless your provider or closure does.
+These hold for any bytes that the client supplies, and any series of calls, including calls that fail. The laws about whole requests are in proved.stet, and each call's own claims are in readonce.stet.
+- **Once.** No byte is fetched twice in a request, and none is fetched from outside it.
+- **Stable.** Each byte that you read was fetched from its place during this request, and keeps that value until the next one. So two reads agree about the bytes that they share, and no request sees another's.
+- **Streams.** `stream` passes on its whole payload in order, unless the sink fails, and `stream_into` copies all of it. Each byte is the saved one if there is one, and otherwise is just what was fetched.
+- **In bounds.** `part` and `rest` succeed exactly when they stay inside their view. A number lies inside its record. `follow` stays inside its base, and uses the same offset and count that any earlier read of those fields gave.
+- **Only what you ask for.** A call fetches only bytes of the view, the number or the link's two fields that it's given.
+- **Old views.** Each of the Reader's calls refuses a view of an earlier request, for the next 2^64 - 1 requests.
+- **No needless refusal.** A read or a stream is refused exactly when it's out of bounds, has the wrong request's view, needs a byte that was streamed, or wouldn't fit the limits or its destination, and its failure says which. `follow` is refused only for such a view or field, or if its link leads outside its base. In particular, you can always save fields whose sizes and number are within the limits, and then stream a payload if the limits allow one. `used` gives the true counts.
+- **Clean failure.** A call that the Reader refuses has fetched nothing and changed nothing, except that `follow` may have saved its link's fields.
+- **No crash.** Narrowing a view never panics. Beginning a request, reading it and streaming it never panic, hang or allocate.
 
-Calls that take a closure are proved for the closures in this package, and yours mustn't fetch from `Memory` itself.
+The proofs stop here:
+- Your provider and your closures are your own. They may panic, hang or allocate, and mustn't fetch from `Memory` themselves. Calls that take a closure are proved for the closures in this package, which include a sink that fails.
+- `stream` panics if its buffer is empty, which is checked at run time. `Reader.new` may run out of memory.
+- Another Reader's view may be taken for one of this Reader's, though it can't lead outside the request.
 
 ## What's only tested
-The proofs would also hold for a Reader that refused every read. These are tested, by comparing it with a plain version under a client that scrambles its memory (tests/model.tests):
-- A call is refused only if it has to be, and with the right failure.
-- A read of a number stays inside its record, and fetches only its own bytes. Each is one call of `with_bytes`.
-- A stream delivers the payload's bytes in order, and `stream`'s chunks agree with the saved fields.
-- No call panics or hangs. The indexes into the scratch space are checked at run time.
+- `stream`'s chunks fill its buffer, and it fetches nothing more once its sink has failed.
+- `stream_into` leaves the rest of its destination alone.
+- `with_bytes` passes on its closure's failure, and keeps the bytes saved.
+- Which failure `follow` gives if both of its fields would be refused.
+- The failures' messages, the simulated client and the demo.
 
-test/hosts.sh also races the demo's service against another process, on real shared memory.
+tests/model.tests also compares every call with a plain version, under a client that scrambles its memory. test/hosts.sh races the demo's service against another process, on real shared memory.
 
 ## Speed
 These are the best times of bench/main.stet on one x86-64 core, from a build by `stet build bench/main.stet -o tmp/bench`.

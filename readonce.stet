@@ -108,6 +108,7 @@ pub unique type Reader { scratch: Scratch, request: View }
   // Until the next request, a byte that's been saved keeps its value, and none is fetched again.
   claim every pub method except [begin] { @keeps_bytes_of(old self) }
   claim every pub method except [begin] { @fetched_once_since(old self) }
+  // Nothing is saved that wasn't fetched, and the limits stay as they were set.
   claim every pub method { @has_fetched_all_saved_since(old self) }
   claim every pub method { @has_limits_of(old self) }
 
