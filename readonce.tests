@@ -164,6 +164,15 @@ test "a payload is streamed in order, and needs no room for its bytes" {
   expect Memory.bytes_fetched() == 7 and Memory.bytes_fetched_again() == 0
 }
 
+test "an empty payload is streamed through a buffer that was sized for it" {
+  var reader = Reader.new()
+  Memory.write(0, [3, 0, 0])
+  request = reader.begin(0, 64)
+  payload = reader.follow(request, name_link, request)
+  expect reader.chunks(payload, min(payload.size(), 4096)).is_empty()
+  expect reader.used().payloads == 0
+}
+
 test "a payload agrees with the fields inside it, which stay readable" {
   var reader = Reader.new()
   request = reader.begin(0, 64)
