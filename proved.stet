@@ -314,7 +314,8 @@ fn make(edit reader: Reader, call: Call, edit buffer: [u8]) {
     :be32(record, at) => _ = reader.be32(record, at)
     :be64(record, at) => _ = reader.be64(record, at)
     :follow(record, link, base) => _ = reader.follow(record, link, base)
-    :stream(payload, bad_byte) => if buffer.size > 0 {
+    // Any buffer will do that has room for the whole payload, or for a byte of it.
+    :stream(payload, bad_byte) => if buffer.size >= payload.size() or buffer.size > 0 {
       reader.stream(payload, edit buffer, chunk => if chunk.has(bad_byte) { fail SinkFailed {} })
     }
     :stream_into(payload) => reader.stream_into(payload, edit buffer)
