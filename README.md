@@ -68,7 +68,7 @@ These hold for any bytes that the client supplies, and any series of calls, incl
 
 The proofs stop here:
 - Your provider and your closures are your own. They may panic, hang or allocate, and mustn't fetch from `Memory` themselves. Calls that take a closure are proved for the closures in this package, which include a sink that fails.
-- `stream` panics if its buffer is empty, which is checked at run time. `Reader.new` may run out of memory.
+- `stream` panics if its buffer is empty and its payload isn't, which is checked at run time. `Reader.new` may run out of memory.
 - Another Reader's view may be taken for one of this Reader's, though it can't lead outside the request.
 
 ## What's only tested

@@ -361,10 +361,11 @@ inline fn Reader.field(edit self, record: View, field: Field) -> u64 fails Error
 
 // Passes a payload to `sink` in order, in chunks that fill `buffer`, without saving it. Bytes that
 // are already saved come from the saved copy, and stay readable. The others can't be read again in
-// this request, even if `sink` fails before it gets them.
+// this request, even if `sink` fails before it gets them. Only an empty payload can do with an
+// empty buffer.
 pub fn Reader.stream<E>(edit self, payload: View, edit buffer: [u8], sink: fn([u8]) fails E)
     fails Error | E uses Memory {
-  require buffer.size > 0
+  require buffer.size > 0 or payload.size() == 0
   claim (fails :wrong_request) == not @request.contains(payload)
   claim if (old self).refusal_to_stream(payload) is some(error) {
     fails Error(error)
@@ -403,10 +404,7 @@ pub fn Reader.stream_into(edit self, payload: View, edit destination: [u8]) fail
 
   span = @span_of(payload)
   if span.size() > destination.size { fail :too_large }
-  proof scratch.empty_span_is_taken(@scratch, span)
-  if span.size() > 0 {
-    @scratch.stream(span, edit destination, _ => {})
-  }
+  @scratch.stream(span, edit destination, _ => {})
 }
 
 // Another Reader's view may have the same id, so the bounds are checked too.

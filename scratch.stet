@@ -151,7 +151,7 @@ inline fn Scratch.fetch_gap(edit self, gap: Gap, size: Size) {
 
 // Passes a span to `sink` a buffer at a time, and records that its unsaved bytes are gone.
 pub fn Scratch.stream<E>(edit self, span: Span, edit buffer: [u8], sink: fn([u8]) fails E) {
-  require buffer.size > 0
+  require buffer.size > 0 or span.is_empty()
 
   claim if (old self).refusal_to_stream(span) is some(error) {
     fails Error(error)

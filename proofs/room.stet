@@ -2,12 +2,6 @@
 
 part of scratch
 
-pub proof fn empty_span_is_taken(scratch: Scratch, span: Span) {
-  claim if span.start == span.end { scratch.refusal_to_stream(span) is none }
-
-  ranges.count_with_span(scratch.streamed, span)
-}
-
 pub proof fn small_span_is_taken(scratch: Scratch, limits: Limits, span: Span) {
   require scratch.has_limits(limits), scratch.used().payloads == 0
   claim if scratch.used().bytes + span.size() <= limits.bytes
