@@ -1,6 +1,6 @@
 // The record of what one request has fetched. Only this module fetches shared bytes.
 
-part proofs/room
+part proofs/room, proofs/values
 
 import ./ranges { Gap, RangeSet, Span, position_limit }
 import ./readonce { Error, Limits, Memory }
@@ -130,7 +130,7 @@ inline fn Scratch.fetch_gap(edit self, gap: Gap, size: Size) {
   claim @keeps_bytes_of(old self) and @holds_what_was_fetched()
   claim @has_fetched_all_saved_since(old self)
   claim every Memory.fetch(at, into) returned _ { at == gap.span.start and into.size == size }
-  claim Memory.fetch.calls.size == 1
+  claim Memory.fetch.calls.size == 1 and fetched_in_order(gap.span)
   claim @has_saved(old self, gap.span)
   claim @saved.size == old @saved.size + size
   claim @holds_in_a_row(gap.span, gap.rank)
@@ -146,6 +146,14 @@ inline fn Scratch.fetch_gap(edit self, gap: Gap, size: Size) {
   prove @keeps_bytes_of(old self)
   prove every position in gap.span.start..gap.span.end {
     was_fetched(position, @bytes[gap.rank + (position - gap.span.start)])
+  }
+
+  prove every position: Size, byte: u8 {
+    if @holds(position, byte) and not (old self).holds(position, byte) {
+      gap.span.has(position) and byte == @bytes[gap.rank + (position - gap.span.start)]
+    }
+  } by {
+    new_byte_is_in_span(self, old self, gap.span, gap.rank, position, byte)
   }
 }
 
