@@ -375,6 +375,7 @@ pub fn Reader.stream<E>(edit self, payload: View, edit buffer: [u8], sink: fn([u
 
   claim scratch.fetched_in_order(payload.span) except [sink]
   claim if fails Error { @is_untouched_since(old self) } except [sink]
+  claim if fails Error(_) { buffer == old buffer }
 
   @scratch.stream(@span_of(payload), edit buffer, sink)
 }
@@ -392,8 +393,15 @@ pub fn Reader.stream_into(edit self, payload: View, edit destination: [u8]) fail
   }
 
   claim scratch.fetched_in_order(payload.span)
-  claim if fails { @is_untouched_since(old self) }
+  claim if fails {
+    @is_untouched_since(old self) and destination == old destination
+  }
+
   claim if succeeds { payload.size() <= destination.size }
+  claim every index in payload.size()..destination.size {
+    destination[index] == (old destination)[index]
+  }
+
   claim if succeeds {
     @scratch.agrees_with(payload.start(), destination[..payload.size()])
   }

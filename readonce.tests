@@ -236,6 +236,18 @@ test "a payload goes straight into a destination that it fits" {
   expect destination == [8, 9, 10, 99] and Memory.fetch.calls.size == 1
 }
 
+test "a payload that's refused leaves its destination alone" {
+  var reader = Reader.new(Limits { payloads: 1 }), destination = [u8(99); 4]
+  earlier = reader.begin(0, 4)
+  request = reader.begin(0, 64)
+  _ = reader.chunks(request.part(8, 4), 4)
+  expect reader.stream_into(earlier, edit destination) fails :wrong_request
+  expect reader.stream_into(request, edit destination) fails :too_large
+  expect reader.stream_into(request.part(6, 4), edit destination) fails :already_streamed
+  expect reader.stream_into(request.part(20, 4), edit destination) fails :out_of_scratch(:payloads)
+  expect destination == [99, 99, 99, 99]
+}
+
 test "each failure says what went wrong" {
   expect "{Error.out_of_bounds}" == "an offset or a size in the request is out of bounds"
   expect "{Error.out_of_scratch(:payloads)}".ends_with("than Limits.payloads")

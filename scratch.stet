@@ -169,6 +169,10 @@ pub fn Scratch.stream<E>(edit self, span: Span, edit buffer: [u8], sink: fn([u8]
 
   claim fetched_once(old self, self, span) except [sink]
   claim if fails Error { Memory.fetch never called and identical(self, old self) } except [sink]
+  claim if fails Error(_) { buffer == old buffer }
+  claim buffer.size == (old buffer).size
+    and every index in span.size()..buffer.size { buffer[index] == (old buffer)[index] }
+
   claim if succeeds and span.size() <= buffer.size {
     @agrees_with(span.start, buffer[..span.size()])
       and @is_source_of(span.start, buffer[..span.size()])
