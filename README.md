@@ -58,27 +58,29 @@ demo/ is an upload service, beside a careless one that the client fools. Build i
 These hold for any bytes that the client supplies, and any series of calls, including calls that fail. The laws about whole requests are in proved.stet, and each call's own claims are in readonce.stet.
 - **Once.** No byte is fetched twice in a request, and none is fetched from outside it.
 - **Stable.** Each byte that you read was fetched from its place during this request, and keeps that value until the next one. So two reads agree about the bytes that they share, and no request sees another's.
-- **Streams.** `stream` passes on its whole payload in order, unless the sink fails, and `stream_into` copies all of it. Each byte is the saved one if there is one, and otherwise is just what was fetched.
+- **Streams.** `stream` passes on its whole payload in order, unless the sink fails, and `stream_into` copies all of it and writes nothing past it. Each byte is the saved one if there is one, and otherwise is just what was fetched.
 - **In bounds.** `part` and `rest` succeed exactly when they stay inside their view. A number lies inside its record. `follow` stays inside its base, and uses the same offset and count that any earlier read of those fields gave.
 - **Only what you ask for.** A call fetches only bytes of the view, the number or the link's two fields that it's given.
 - **Old views.** Each of the Reader's calls refuses a view of an earlier request, for the next 2^64 - 1 requests.
 - **No needless refusal.** A read or a stream is refused exactly when it's out of bounds, has the wrong request's view, needs a byte that was streamed, or wouldn't fit the limits or its destination, and its failure says which. `follow` is refused only for such a view or field, or if its link leads outside its base. In particular, you can always save fields whose sizes and number are within the limits, and then stream a payload if the limits allow one. `used` gives the true counts.
-- **Clean failure.** A call that the Reader refuses has fetched nothing and changed nothing, except that `follow` may have saved its link's fields.
+- **Clean failure.** A call that the Reader refuses has fetched nothing and changed neither the Reader nor your buffer, except that `follow` may have saved its link's fields.
 - **No crash.** Narrowing a view never panics. Beginning a request, reading it and streaming it never panic, hang or allocate.
 
 The proofs stop here:
-- Your provider and your closures are your own. They may panic, hang or allocate, and mustn't fetch from `Memory` themselves. Calls that take a closure are proved for the closures in this package, which include a sink that fails.
+- Your provider and your closures are your own. They may panic, hang or allocate, and mustn't fetch from `Memory` themselves. Calls that take a closure are proved for the closures in this package, which include a sink that fails. If your closure fails with one of the package's errors, as `view.part` can, that isn't a refusal, and its bytes have been fetched.
 - `stream` panics if its buffer is empty and its payload isn't, which is checked at run time. `Reader.new` may run out of memory.
-- Another Reader's view may be taken for one of this Reader's, though it can't lead outside the request.
+- Each Reader keeps these rules by itself. Another Reader's view may be taken for one of its own, though it can't lead outside the request. So keep one Reader for all of a client's requests, since a new one may accept an old view.
+- A request lasts until the next `begin` that succeeds, so its views still work after one that's refused.
+
+Your own claims can build on the package's, as those in slow/importer.sh do. `must not panic` rejects calls of the Reader, because some run-time checks stay in its code. Put `claim never panics` on your function instead.
 
 ## What's only tested
 - `stream`'s chunks fill its buffer, and it fetches nothing more once its sink has failed.
-- `stream_into` leaves the rest of its destination alone.
 - `with_bytes` passes on its closure's failure, and keeps the bytes saved.
 - Which failure `follow` gives if both of its fields would be refused.
 - The failures' messages, the simulated client and the demo.
 
-tests/model.tests also compares every call with a plain version, under a client that scrambles its memory. test/hosts.sh races the demo's service against another process, on real shared memory.
+tests/model.tests also compares every call with a plain version, under a client that scrambles its memory. test/hosts.sh races the demo's service against another process, on real shared memory. test/importer.sh and slow/importer.sh add the package to a new project, and prove a service's claims there.
 
 ## Speed
 These are the best times of bench/main.stet on one x86-64 core, from a build by `stet build bench/main.stet -o tmp/bench`.
@@ -91,4 +93,4 @@ These are the best times of bench/main.stet on one x86-64 core, from a build by 
 | Copying a whole request of 64 KiB, for comparison | 1.5 µs |
 | Streaming 256 MiB | 18 ms, the same as a plain copy |
 
-A first read below bytes that are already saved has to move them, so a request's worst case grows with the square of its limits. Filling 4 KiB backward a byte at a time takes 0.1 ms, and filling 64 KiB in random order, with no limit on ranges, about 0.3 s. So keep the limits near what your requests need, and stream what's large.
+A first read below bytes that are already saved has to move them, so a request's worst case grows with the square of its limits. Filling 4 KiB backward a byte at a time takes 0.1 ms, and filling 64 KiB in random order, with no limit on ranges, about 0.3 s. The client's offsets choose that order, and with limits of 16 MiB and 65,536 ranges it can cost 10 s. So keep the limits near what your requests need, and stream what's large.

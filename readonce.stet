@@ -33,8 +33,8 @@ pub data Limits {
 // Names a field of Limits.
 pub type Limit = bytes | ranges | payloads
 
-// A call that fails with one of these has fetched nothing and changed nothing, except that `follow`
-// may have saved its link's fields.
+// A call that's refused with one of these has fetched nothing and changed nothing, except that
+// `follow` may have saved its link's fields. One that your closure fails with is only passed on.
 pub type Error =
   // An offset or a size leads outside its view, or a request lies outside the shared memory.
   | out_of_bounds
