@@ -71,7 +71,6 @@ inline fn Scratch.save(edit self, span: Span) -> Size {
     if @streamed.overlaps(span) { fail Error.already_streamed }
     @check_room(span, span.size())
     @fetch_gap(gap, span.size())
-    prove @holds_in_a_row(span, gap.rank)
     return gap.rank
   }
 
@@ -100,8 +99,11 @@ fn Scratch.save_gaps(edit self, span: Span) {
 
   var rest = span
   while not rest.is_empty() {
+    // All of the span below `rest` has been saved.
     invariant span.start <= rest.start and rest.end == span.end
     invariant @has_saved(old self, Span { start: span.start, end: rest.start })
+
+    // Moving bytes out of a gap's way loses none of them.
     invariant @keeps_bytes_of(old self) and @holds_what_was_fetched()
     invariant @has_fetched_all_saved_since(old self)
     invariant fetched_once(old self, self, Span { start: span.start, end: rest.start })
@@ -140,14 +142,9 @@ inline fn Scratch.fetch_gap(edit self, gap: Gap, size: Size) {
   Memory.fetch(gap.span.start, edit @bytes[gap.rank..end])
   @saved.fill(gap)
 
-  // These spare the proofs a long search.
+  // These spare the proofs a long search, which every importer would have to repeat.
   prove @holds_in_a_row(gap.span, gap.rank)
-  prove every offset in 0..size { @holds(gap.span.start + offset, @bytes[gap.rank + offset]) }
   prove @keeps_bytes_of(old self)
-  prove every position in gap.span.start..gap.span.end {
-    was_fetched(position, @bytes[gap.rank + (position - gap.span.start)])
-  }
-
   prove every position: Size, byte: u8 {
     if @holds(position, byte) and not (old self).holds(position, byte) {
       gap.span.has(position) and byte == @bytes[gap.rank + (position - gap.span.start)]
@@ -209,8 +206,9 @@ fn Scratch.gather(self, span: Span, edit out: [u8]) {
 
   var rest = span
   while not rest.is_empty() {
-    // The second of these follows from the first, but only by a long search.
     invariant @is_source_of(span.start, out[..rest.start - span.start])
+
+    // This follows from the line above, but only by a long search.
     invariant @agrees_with(span.start, out[..rest.start - span.start])
     invariant fetched_in_order(Span { start: span.start, end: rest.start })
     invariant every Memory.fetch(at, into) returned _ {
@@ -239,6 +237,7 @@ fn Scratch.count_missing(self, span: Span) -> Size {
 
   var missing = 0, rest = span
   while not rest.is_empty() {
+    // All of the span below `rest` has been counted.
     invariant span.start <= rest.start and rest.end == span.end
     invariant every position in span.start..rest.start { not @is_gone(position) }
     invariant missing == @saved.lacking(span.start, rest.start)

@@ -2,14 +2,6 @@
 
 part of scratch
 
-proof fn only_saved_bytes_are_held(scratch: Scratch, position: Size, byte: u8) {
-  claim if scratch.holds(position, byte) { scratch.is_saved(position) }
-}
-
-proof fn byte_has_one_value(scratch: Scratch, position: Size, a: u8, b: u8) {
-  claim if scratch.holds(position, a) and scratch.holds(position, b) { a == b }
-}
-
 // A byte that was already saved can't have gained a second value.
 proof fn old_byte_is_unchanged(now: Scratch, earlier: Scratch, position: Size, byte: u8) {
   require now.keeps_bytes_of(earlier)
@@ -19,9 +11,7 @@ proof fn old_byte_is_unchanged(now: Scratch, earlier: Scratch, position: Size, b
 
   if earlier.is_saved(position) {
     rank = earlier.saved.first_gap(Span { start: position, end: position + 1 }).rank - 1
-    prove earlier.saved.ranks(position, rank)
     prove earlier.holds(position, earlier.bytes[rank])
-    byte_has_one_value(now, position, byte, earlier.bytes[rank])
   }
 }
 
@@ -38,9 +28,5 @@ proof fn new_byte_is_in_span(
     span.has(position) and byte == now.bytes[rank + (position - span.start)]
   }
 
-  only_saved_bytes_are_held(now, position, byte)
   old_byte_is_unchanged(now, earlier, position, byte)
-  if span.has(position) {
-    byte_has_one_value(now, position, byte, now.bytes[rank + (position - span.start)])
-  }
 }
