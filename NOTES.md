@@ -1,10 +1,7 @@
 # Notes
 
 ## Open questions
-- **Does a request stay failed once it has run out of scratch space?** SPEC.md says only that it fails cleanly. Here the call fails, and the failure passes up through the service like any other. A service that catches it may still read what fits, such as the id that its reply needs.
-- **What should a read of bytes that were streamed do?** They can't be fetched again, and keeping them would defeat streaming. Here the read is refused. So if a field lies inside a payload, it can be read before the payload is streamed, but not for the first time afterward. The same goes for a second payload that overlaps it.
 - **Should a `begin` that's refused end the previous request?** Here it doesn't. If the client has reused that memory, and the service uses an old view by mistake, it gets a mix of both requests' bytes and not `wrong_request`. Ending the request would catch that, but a refused call would then change something.
-- **Should a Reader always notice another Reader's view?** Here it doesn't if both have begun the same number of requests, as is always so with a new Reader for each request. It then reads its own request at that view's place, so a size that was checked through one Reader can be another when it's followed through the second. To notice, `Reader.new` would need an id from its caller, or a random one, which every importer would have to grant.
 - **Should `follow` save both of its fields or neither?** Here it's two reads. If the count doesn't fit, the offset stays saved and uses up space that the service might want for its reply. The offset can also be refused for lack of a range, where the count would have joined it to one. Checking both first would cure that, at some cost to every link.
 
 ## Rules that must always hold
@@ -16,6 +13,9 @@
 6. One request never sees the bytes of another.
 
 ## Other rules
+- Running out of scratch space fails the call. A service that catches the failure may go on reading what fits.
+- A byte that was streamed without being saved is refused for the rest of the request, to reads and payloads alike.
+- Each Reader keeps the rules by itself, and needn't notice another Reader's view. It takes no id and needs no access but `Memory`.
 - Ranges that touch count as one against `Limits.ranges`, and payloads that touch as one against `Limits.payloads`. An empty read or payload counts for nothing.
 - If several failures apply to a read or a stream, the order is `out_of_bounds`, `wrong_request`, `too_large`, `already_streamed`, the limit on bytes, and the limit on ranges or payloads. `follow` checks that both of its views are this request's, then reads the offset, and then the count.
 - If a sink fails, all of its payload counts as streamed, even the part that it never got.
