@@ -63,13 +63,33 @@ test "a field can't leave its record, even for bytes that are saved" {
   expect reader.le32(request.part(8, 8), each(-1, 5, 8)) fails :out_of_bounds
 }
 
-test "a request has to lie inside the shared memory, and a bad one changes nothing" {
+test "a request has to lie inside the shared memory, and a bad one ends the last" {
   var reader = Reader.new()
   request = reader.begin(60, 4)
   expect reader.u8(request, 0) == 60
   expect reader.begin(60, 5) fails :out_of_bounds
   expect reader.begin(-1, 2) fails :out_of_bounds
-  expect reader.u8(request, 0) == 60
+  expect reader.u8(request, 0) fails :wrong_request
+}
+
+fn Reader.text(edit self, view: View) -> Text { @with_bytes(view, bytes => bytes.utf8_lossy()) }
+
+test "an old view can't mix two requests after a begin that's refused"
+    with Memory = Client("firstreq........", :inverts) {
+  var reader = Reader.new()
+  first = reader.begin(0, 8)
+  expect reader.text(first.part(0, 4)) == "firs"
+
+  Memory.write(0, "SECONDRQ")
+  expect reader.begin(0, 17) fails :out_of_bounds
+  expect reader.text(first.part(0, each(8, 4, 0))) fails :wrong_request
+  expect Memory.fetch.calls.size == 1
+  expect reader.used() == Limits { bytes: 0, ranges: 0, payloads: 0 }
+
+  expect reader.begin(-1, 8) fails :out_of_bounds
+  second = reader.begin(0, 8)
+  expect reader.text(second) == "SECONDRQ"
+  expect reader.text(first) fails :wrong_request
 }
 
 test "a new request gets new bytes, and refuses the old views" {
