@@ -194,8 +194,9 @@ pub fn check_then_follow(
 
 pub data Request { at: i128, size: i128, calls: List<Call> }
 
-// Once another request has begun, a view is refused by every call, however many requests come next.
-// Ids only come round after 2^64 of them, which is more than a list can hold.
+// Once `begin` has been called again, whether or not it succeeded, a view is refused by every call,
+// however many requests come next. Ids only come round after 2^64 of them, which is more than a
+// list can hold.
 pub fn use_old_view(
   edit reader: Reader,
   old_view: View,
@@ -207,12 +208,12 @@ pub fn use_old_view(
   proved require reader.current_request().contains(old_view)
   claim if call.names(old_view) and buffer.size > 0 { fails }
 
-  _ = reader.begin(next.at, next.size)
+  _ = reader.begin(next.at, next.size) catch _ {}
   make_all(edit reader, next.calls, edit buffer)
   for done, request in later {
     invariant 1 <= requests_between(old_view, reader.current_request()) <= done + 1
 
-    _ = reader.begin(request.at, request.size) catch _ { continue }
+    _ = reader.begin(request.at, request.size) catch _ {}
     make_all(edit reader, request.calls, edit buffer)
   }
 

@@ -89,8 +89,15 @@ fn Plain.used(self) -> Limits {
   }
 }
 
-fn Plain.begin(edit self, request: Place, memory_size: Size) {
+fn Plain.end_request(edit self) {
   for edit place in @kept { place.is_old = true }
+  @request.is_old = true
+  @saved.fill(false)
+  @streamed.fill(false)
+}
+
+fn Plain.begin(edit self, request: Place, memory_size: Size) {
+  @end_request()
   @kept.push(request)
   @request = request
   untouched = List.filled(memory_size, false)
@@ -179,7 +186,10 @@ fn Plain.perform(edit self, step: Step, seen: [u8]) -> Outcome {
       if offset + count * route.item_size > base.size { fail Error.out_of_bounds }
       @keep(base.part(Int(offset), Int(count * route.item_size)))
     }
-    :begin_outside => fail Error.out_of_bounds
+    :begin_outside => {
+      @end_request()
+      fail Error.out_of_bounds
+    }
   }
 }
 
@@ -346,7 +356,6 @@ fn nested_step(edit rng: random.Rng) -> Step {
     :rest,
     :follow(route),
     :follow(route),
-    :begin_outside,
   ]
   Step {
     action: one_of(edit rng, actions),
@@ -370,7 +379,10 @@ test "links, views of views, old views and failing sinks agree with the plain ve
 
     var pair = Pair.new(limits)
     for _ in 0..20 {
-      steps = List.filled_by(30, _ => nested_step(edit rng))
+      var steps = List.filled_by(36, _ => nested_step(edit rng))
+
+      // Little can succeed after a refused `begin`, so it comes late.
+      if rng.below(2) == 0 { steps[30 + rng.below(3)].action = :begin_outside }
       for index, outcome in pair.compare_request(40 + rng.below(20), steps, rng.below(1000)) {
         ending = if outcome is :refused(error) { error.name } else { outcome.name }
         if steps[index].action is :follow(_) { of_links.add(ending) }

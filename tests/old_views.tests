@@ -37,6 +37,21 @@ test "every call refuses a view of an earlier request, even an empty one at the 
   expect call.make(edit reader, request, request) succeeds
 }
 
+test "after a begin that's refused, every call refuses every view" {
+  var reader = Reader.new(), other = Reader.new()
+  request = reader.begin(0, 8)
+  reader.save(request.part(0, 2))
+  Call.stream.make(edit reader, request.part(6, 2), request)
+  for _ in 0..each(1, 2) { expect reader.begin(0, 33) fails :out_of_bounds }
+  expect reader.used() == Limits { bytes: 0, ranges: 0, payloads: 0 }
+
+  // One of the other Reader's views has whatever id this one has reached.
+  views = [request, other.begin(0, 8), other.begin(0, 8), other.begin(0, 8)]
+  view = views[each(0..4)].part(0, each(0, 2, 8))
+  expect each(Call.all).make(edit reader, view, view) fails :wrong_request
+  expect Memory.fetch.calls.size == 2
+}
+
 test "no number is read from an earlier request's view, even if the new one has saved it" {
   var reader = Reader.new()
   old_view = reader.begin(8, 8)
