@@ -1,7 +1,6 @@
 # Notes
 
 ## Open questions
-- **Should a `begin` that's refused end the previous request?** Here it doesn't. If the client has reused that memory, and the service uses an old view by mistake, it gets a mix of both requests' bytes and not `wrong_request`. Ending the request would catch that, but a refused call would then change something.
 - **Should `follow` save both of its fields or neither?** Here it's two reads. If the count doesn't fit, the offset stays saved and uses up space that the service might want for its reply. The offset can also be refused for lack of a range, where the count would have joined it to one. Checking both first would cure that, at some cost to every link.
 
 ## Rules that must always hold
@@ -11,11 +10,13 @@
 4. Only the bytes that I asked for are copied.
 5. Running out of scratch space fails cleanly: the read that doesn't fit fetches nothing, nothing that was saved is lost, and nothing crashes. A read that fits is never refused. A link's offset and count are two reads.
 6. One request never sees the bytes of another.
+7. Once `begin` has been called again, whether or not it succeeded, no earlier view reads a byte.
 
 ## Other rules
 - Running out of scratch space fails the call. A service that catches the failure may go on reading what fits.
 - A byte that was streamed without being saved is refused for the rest of the request, to reads and payloads alike.
 - Each Reader keeps the rules by itself, and needn't notice another Reader's view. It takes no id and needs no access but `Memory`.
+- While no request is open, every view is refused, even another Reader's.
 - Ranges that touch count as one against `Limits.ranges`, and payloads that touch as one against `Limits.payloads`. An empty read or payload counts for nothing.
 - If several failures apply to a read or a stream, the order is `out_of_bounds`, `wrong_request`, `too_large`, `already_streamed`, the limit on bytes, and the limit on ranges or payloads. `follow` checks that both of its views are this request's, then reads the offset, and then the count.
 - If a sink fails, all of its payload counts as streamed, even the part that it never got.

@@ -37,7 +37,7 @@ fn main() {
 | Call | What it does |
 |-|-|
 | `Reader.new(limits)` | Allocates the scratch space: by default 4,096 bytes, in 64 ranges, and 16 payloads. |
-| `reader.begin(at, size)` | Starts a request, forgets the last one, and returns a `View` of all of it. |
+| `reader.begin(at, size)` | Ends the last request, starts another, and returns a `View` of all of it. |
 | `view.part(at, size)`, `view.rest(at)` | Narrows a view to a record or a field. Any integer type will do, and none can overflow the check. |
 | `reader.u8(record, at)`, `le16`, `le32`, `le64`, `be16`, `be32`, `be64` | Reads a number. |
 | `reader.follow(record, link, base)` | Reads a record's offset and count, and returns the part of `base` that they point to. |
@@ -48,6 +48,8 @@ fn main() {
 | `reader.used()` | Says how much of each limit the request has used. |
 
 A call fails with `:out_of_bounds`, `:out_of_scratch(limit)`, `:already_streamed`, `:too_large` or `:wrong_request`. **Read fields before you stream,** since a byte that was streamed without being saved can't be had again.
+
+A call that's refused changes nothing, but `begin` is an exception: it ends the last request even if it's refused. Until one succeeds, no request is open, so every view is refused and `used` gives zeros.
 
 ## Providing the memory
 Implement the `Memory` port, whose `size()` says how much is shared and whose `fetch(at, edit into)` copies bytes out. Keep the same provider for a whole request, and don't fetch from it yourself. hosts/race.c provides it from C, over `mmap`. To try your own service, use `simulated.Client`, which changes its bytes between reads and counts the fetches of each.
@@ -61,16 +63,15 @@ These hold for any bytes that the client supplies, and any series of calls, incl
 - **Streams.** `stream` passes on its whole payload in order, unless the sink fails, and `stream_into` copies all of it and writes nothing past it. Each byte is the saved one if there is one, and otherwise is just what was fetched.
 - **In bounds.** `part` and `rest` succeed exactly when they stay inside their view. A number lies inside its record. `follow` stays inside its base, and uses the same offset and count that any earlier read of those fields gave.
 - **Only what you ask for.** A call fetches only bytes of the view, the number or the link's two fields that it's given.
-- **Old views.** Each of the Reader's calls refuses a view of an earlier request, for the next 2^64 - 1 requests.
+- **Old views.** Each of the Reader's calls refuses a view once `begin` has been called again, whether or not that succeeded, and for the next 2^64 - 1 requests. After any `begin`, `used` gives zeros.
 - **No needless refusal.** A read or a stream is refused exactly when it's out of bounds, has the wrong request's view, needs a byte that was streamed, or wouldn't fit the limits or its destination, and its failure says which. `follow` is refused only for such a view or field, or if its link leads outside its base. In particular, you can always save fields whose sizes and number are within the limits, and then stream a payload if the limits allow one. `used` gives the true counts.
-- **Clean failure.** A call that the Reader refuses has fetched nothing and changed neither the Reader nor your buffer, except that `follow` may have saved its link's fields.
+- **Clean failure.** A call that the Reader refuses has fetched nothing and changed neither the Reader nor your buffer, except that `begin` has ended the last request, and `follow` may have saved its link's fields.
 - **No crash.** Narrowing a view never panics. Beginning a request, reading it and streaming it never panic, hang or allocate.
 
 The proofs stop here:
 - Your provider and your closures are your own. They may panic, hang or allocate, and mustn't fetch from `Memory` themselves. Calls that take a closure are proved for the closures in this package, which include a sink that fails. If your closure fails with one of the package's errors, as `view.part` can, that isn't a refusal, and its bytes have been fetched.
 - `stream` panics if its buffer is empty and its payload isn't, which is checked at run time. `Reader.new` may run out of memory.
 - Each Reader keeps these rules by itself. Another Reader's view may be taken for one of its own, though it can't lead outside the request. So keep one Reader for all of a client's requests, since a new one may accept an old view.
-- A request lasts until the next `begin` that succeeds, so its views still work after one that's refused.
 
 Your own claims can build on the package's, as those in slow/importer.sh do. `must not panic` rejects calls of the Reader, because some run-time checks stay in its code. Put `claim never panics` on your function instead.
 

@@ -211,7 +211,10 @@ pub fn use_old_view(
   _ = reader.begin(next.at, next.size) catch _ {}
   make_all(edit reader, next.calls, edit buffer)
   for done, request in later {
-    invariant 1 <= requests_between(old_view, reader.current_request()) <= done + 1
+    invariant requests_between(old_view, reader.current_request()) <= done + 1
+    invariant if reader.has_open_request() {
+      requests_between(old_view, reader.current_request()) >= 1
+    }
 
     _ = reader.begin(request.at, request.size) catch _ {}
     make_all(edit reader, request.calls, edit buffer)
@@ -294,6 +297,7 @@ spec fn agree(a_start: Int, a: [u8], b_start: Int, b: [u8]) -> Bool {
 fn make_all(edit reader: Reader, calls: [Call], edit buffer: [u8]) {
   claim reader.keeps_bytes_of(old reader)
   claim identical(reader.current_request(), (old reader).current_request())
+  claim reader.has_open_request() == (old reader).has_open_request()
 
   for call in calls {
     make(edit reader, call, edit buffer) catch _ {}

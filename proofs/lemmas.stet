@@ -33,7 +33,7 @@ proof fn field_has_one_value(reader: Reader, record: View, field: Field, a: u64,
 }
 
 pub proof fn small_view_is_taken(reader: Reader, limits: Limits, view: View) {
-  require reader.has_limits(limits), reader.used().payloads == 0, reader.request.contains(view)
+  require reader.has_limits(limits), reader.used().payloads == 0, reader.accepts(view)
   claim if reader.used().bytes + view.size() <= limits.bytes
       and reader.used().ranges < limits.ranges {
     reader.refusal_to_save(view) is none
