@@ -1,6 +1,6 @@
 // Laws about whole requests. This file is only here for its proofs, and users can't import it.
 
-import ./readonce { Limits, Link, Memory, Reader, View, has_fetched_no_byte_twice }
+import ./readonce { Error, Limits, Link, Memory, Reader, View, has_fetched_no_byte_twice }
 import ./scratch { Scratch, was_fetched }
 
 // Each call that a service can make during a request, with any arguments at all.
@@ -307,6 +307,9 @@ fn make_all(edit reader: Reader, calls: [Call], edit buffer: [u8]) {
 fn make(edit reader: Reader, call: Call, edit buffer: [u8]) {
   claim reader.keeps_bytes_of(old reader) and reader.fetched_once_since(old reader)
   claim reader.has_fetched_all_saved_since(old reader)
+
+  // Whichever call runs out of scratch space, it costs the service none of what's left.
+  claim if fails Error(:out_of_scratch(_)) { reader.is_untouched_since(old reader) }
 
   match call {
     :with_bytes(view) => _ = reader.with_bytes(view, bytes => bytes.size)

@@ -226,6 +226,26 @@ spec fn RangeSet.starts_run_with(self, span: Span, position: Int) -> Bool {
   (@has(position) or span.has(position)) and not (@has(position - 1) or span.has(position - 1))
 }
 
+// The same two counts, with two spans added.
+
+pub spec fn RangeSet.size_with_both(self, a: Span, b: Span) -> Int {
+  opaque
+
+  range_list(0, position_limit).count(position => @has_with_both(a, b, position))
+}
+
+pub spec fn RangeSet.count_with_both(self, a: Span, b: Span) -> Int {
+  opaque
+
+  range_list(0, position_limit).count(position => {
+    @has_with_both(a, b, position) and not @has_with_both(a, b, position - 1)
+  })
+}
+
+pub spec fn RangeSet.has_with_both(self, a: Span, b: Span, position: Int) -> Bool {
+  @has(position) or a.has(position) or b.has(position)
+}
+
 pub spec fn RangeSet.lacking(self, start: Int, end: Int) -> Int {
   range_list(start, end).count(position => not @has(position))
 }

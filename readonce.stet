@@ -290,11 +290,11 @@ pub inline fn Reader.follow(edit self, record: View, link: Link, base: View) -> 
       or record.field_has(link.count, start, into.size)
   }
 
-  // A link is only refused if one of its fields is, or if it leads outside its base.
-  claim if fails error and @accepts(record) and @accepts(base) {
-    @refusal_of_field(record, link.offset) == error
-      or @refusal_of_field(record, link.count) == error
-      or (error is :out_of_bounds and @leads_outside(record, link, base))
+  // Its fields are read both or neither. Once they're read, it only fails by leaving its base.
+  claim if (old self).refusal_to_follow(record, link, base) is some(error) {
+    fails error and @is_untouched_since(old self)
+  } else {
+    succeeds or (fails :out_of_bounds and @leads_outside(record, link, base))
   }
 
   claim @has_same_payloads_as(old self)
@@ -526,6 +526,25 @@ pub spec fn Reader.refusal_of_field(self, record: View, field: Field) -> Error? 
     :le32(at) | :be32(at) => @refusal_to_read(record, at, 4)
     :le64(at) | :be64(at) => @refusal_to_read(record, at, 8)
   }
+}
+
+// A field's bytes, or none if any of them is outside this view. A fixed number has no bytes.
+pub spec fn View.bytes_of(self, field: Field) -> View? {
+  match field {
+    :fixed(_) => @inner(0, 0)
+    :u8(at) => @inner(at, 1)
+    :le16(at) | :be16(at) => @inner(at, 2)
+    :le32(at) | :be32(at) => @inner(at, 4)
+    :le64(at) | :be64(at) => @inner(at, 8)
+  }
+}
+
+// Why a link's fields can't be read, if they can't.
+pub spec fn Reader.refusal_to_follow(self, record: View, link: Link, base: View) -> Error? {
+  if not (@accepts(record) and @accepts(base)) { return :wrong_request }
+  offset = record.bytes_of(link.offset) else return :out_of_bounds
+  count = record.bytes_of(link.count) else return :out_of_bounds
+  @scratch.refusal_to_save_both(offset.span, count.span)
 }
 
 // Whether a link's fields are saved, and point to bytes that aren't all in `base`.

@@ -342,6 +342,14 @@ pub spec fn Scratch.refusal_to_save(self, span: Span) -> Error? {
   none
 }
 
+// Why two spans can't be saved as one read, if they can't.
+pub spec fn Scratch.refusal_to_save_both(self, a: Span, b: Span) -> Error? {
+  if @has_lost_any(a) or @has_lost_any(b) { return :already_streamed }
+  if @saved.size_with_both(a, b) > @bytes.size { return :out_of_scratch(:bytes) }
+  if @saved.count_with_both(a, b) > @saved.capacity() { return :out_of_scratch(:ranges) }
+  none
+}
+
 pub spec fn Scratch.refusal_to_stream(self, span: Span) -> Error? {
   if @has_lost_any(span) { return :already_streamed }
   if @streamed.count_with(span) > @streamed.capacity() { return :out_of_scratch(:payloads) }

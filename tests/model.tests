@@ -104,14 +104,16 @@ fn Plain.begin(edit self, request: Place, memory_size: Size) {
   (@saved, @streamed, @fetched) = (untouched, untouched, untouched)
 }
 
-// Marks a place's bytes as saved or as streamed, or else fails and changes nothing.
-fn Plain.mark(edit self, place: Place, is_stream: Bool) {
-  if place.is_old { fail Error.wrong_request }
+// Marks all of these places' bytes as saved or as streamed, or else fails and changes nothing.
+fn Plain.mark(edit self, places: [Place], is_stream: Bool) {
+  if places.any(place => place.is_old) { fail Error.wrong_request }
 
   var next = copy self
-  for at in place.start..place.start + place.size {
-    if @streamed[at] and not @saved[at] { fail Error.already_streamed }
-    if is_stream { next.streamed[at] = true } else { next.saved[at] = true }
+  for place in places {
+    for at in place.start..place.start + place.size {
+      if @streamed[at] and not @saved[at] { fail Error.already_streamed }
+      if is_stream { next.streamed[at] = true } else { next.saved[at] = true }
+    }
   }
 
   used = next.used()
@@ -127,7 +129,7 @@ fn Plain.fetch(edit self, place: Place, seen: [u8]) -> List<u8> {
 }
 
 fn Plain.read(edit self, place: Place, seen: [u8]) -> List<u8> {
-  @mark(place, false)
+  @mark([place], false)
   @fetch(place, seen)
 }
 
@@ -136,9 +138,14 @@ fn Plain.keep(edit self, place: Place) -> Outcome {
   :view_of_size(place.size)
 }
 
+// A fixed number has no bytes.
+fn Source.place_in(self, record: Place) -> Place {
+  if @number is some(number) { record.part(@at, number.size) } else { record.part(0, 0) }
+}
+
 fn Plain.value_of(edit self, source: Source, record: Place, seen: [u8]) -> i128 {
   number = source.number else return source.at
-  number.decode(@read(record.part(source.at, number.size), seen))
+  number.decode(@fetch(source.place_in(record), seen))
 }
 
 fn in_chunks(bytes: [u8], size: Int) -> List<List<u8>> {
@@ -160,7 +167,7 @@ fn Plain.perform(edit self, step: Step, seen: [u8]) -> Outcome {
     }
     :stream => {
       payload = view.part(step.at, step.size)
-      @mark(payload, true)
+      @mark([payload], true)
       if step.room is some(room) and payload.size > room * step.chunk_size {
         // The chunk that the sink fails at has been fetched too, but none after it.
         offered = payload.part(0, min((room + 1) * step.chunk_size, payload.size))
@@ -173,7 +180,7 @@ fn Plain.perform(edit self, step: Step, seen: [u8]) -> Outcome {
       payload = view.part(step.at, step.size)
       room = step.room else payload.size
       if payload.size > room and not payload.is_old { fail Error.too_large }
-      @mark(payload, true)
+      @mark([payload], true)
       :bytes(@fetch(payload, seen) + List.filled(room - payload.size, unwritten))
     }
     :part => @keep(view.part(step.at, step.size))
@@ -181,6 +188,7 @@ fn Plain.perform(edit self, step: Step, seen: [u8]) -> Outcome {
     :follow(route) => {
       base = pick(@request, @kept, route.base)
       if view.is_old or base.is_old { fail Error.wrong_request }
+      @mark([route.offset.place_in(view), route.count.place_in(view)], false)
       offset = @value_of(route.offset, view, seen)
       count = @value_of(route.count, view, seen)
       if offset + count * route.item_size > base.size { fail Error.out_of_bounds }
@@ -411,6 +419,35 @@ test "every three steps on five bytes agree with the plain version" {
     for b in choices {
       var pair = Pair.new(limits)
       for c in choices { _ = pair.compare_request(5, [a, b, c], 0) }
+    }
+  }
+}
+
+test "every link on six bytes agrees with the plain version, whichever of them are saved" {
+  var sources: List<Source> = [Source { number: none, at: 0 }]
+  for number in [Number.u8, :le16, :be32] {
+    for at in 0..=min(4, 6 - number.size) { sources.push(Source { number, at }) }
+  }
+
+  mask = each(0..64)
+  saved = List.filled_by(6, at => ((mask >> at) & 1) == 1)
+  var saves = List<Step>()
+  for at, is_saved in saved {
+    if is_saved {
+      saves.push(Step { action: :save, at, size: 1, chunk_size: 1 })
+    }
+  }
+
+  // These leave a link so little room that either field, or only the two together, may not fit.
+  for (spare_bytes, spare_ranges) in [(6, 0), (6, 1), (2, 0), (4, 2)] {
+    limits = Limits { bytes: saves.size + spare_bytes, ranges: run_count(saved) + spare_ranges }
+    for offset in sources {
+      var pair = Pair.new(limits)
+      for count in sources {
+        route = Route { offset, count, item_size: 1, base: 0 }
+        follow = Step { action: :follow(route), at: 0, size: 0, chunk_size: 1 }
+        _ = pair.compare_request(6, saves + [follow], 1)
+      }
     }
   }
 }
