@@ -16,6 +16,14 @@ pub fn Span.after(self, part: Span) -> Span {
   Span { start: part.end, end: @end }
 }
 
+// Returns the one span that has the positions of both, or none if there's space between them.
+pub fn Span.joined(self, other: Span) -> Span? {
+  if @is_empty() { return other }
+  if other.is_empty() { return self }
+  if @end < other.start or other.end < @start { return none }
+  Span { start: min(@start, other.start), end: max(@end, other.end) }
+}
+
 // `rank` is how many positions the ranges before this one hold.
 data Range { start: Size, end: Size, rank: Size }
 
@@ -102,6 +110,28 @@ pub inline fn RangeSet.has_room_for(self, span: Span) -> Bool {
   index < @count and @ranges[index].start <= span.end
 }
 
+// Whether the table has room for two spans that have space between them. It may have room for both
+// and not for one of them alone, if the other joins ranges together.
+pub fn RangeSet.has_room_for_both(self, a: Span, b: Span) -> Bool {
+  proved require a.is_apart_from(b)
+  claim result == (@count_with_both(a, b) <= @capacity())
+
+  proof totals_with_both(self, a, b)
+  needed = @count + 2
+  needed <= @ranges.size or needed - @count_touching(a) - @count_touching(b) <= @ranges.size
+}
+
+// Counts the ranges that a span would be merged with.
+fn RangeSet.count_touching(self, span: Span) -> Size {
+  proved require span.start < span.end
+  claim @count_with(span) == @count + 1 - result
+
+  first = @first_ending_after(span.start - 1)
+  end = @ranges[..@count].partition_point(range => range.start <= span.end)
+  proof count_with_merged(self, span, first, end)
+  end - first
+}
+
 // Adds a span that the table has room for.
 pub fn RangeSet.add(edit self, span: Span) {
   proved require @has_slot_for(span)
@@ -172,6 +202,11 @@ inline fn RangeSet.first_ending_after(self, position: Int) -> Size {
 
 pub spec fn Span.has(self, position: Int) -> Bool { @start <= position < @end }
 
+// Neither is empty, and there's space between them.
+pub spec fn Span.is_apart_from(self, other: Span) -> Bool {
+  @start < @end and other.start < other.end and (@end < other.start or other.end < @start)
+}
+
 pub spec fn RangeSet.has(self, position: Int) -> Bool {
   any i in 0..@count { @ranges[i].start <= position < @ranges[i].end }
 }
@@ -237,9 +272,11 @@ pub spec fn RangeSet.size_with_both(self, a: Span, b: Span) -> Int {
 pub spec fn RangeSet.count_with_both(self, a: Span, b: Span) -> Int {
   opaque
 
-  range_list(0, position_limit).count(position => {
-    @has_with_both(a, b, position) and not @has_with_both(a, b, position - 1)
-  })
+  range_list(0, position_limit).count(position => @starts_run_with_both(a, b, position))
+}
+
+spec fn RangeSet.starts_run_with_both(self, a: Span, b: Span, position: Int) -> Bool {
+  @has_with_both(a, b, position) and not @has_with_both(a, b, position - 1)
 }
 
 pub spec fn RangeSet.has_with_both(self, a: Span, b: Span, position: Int) -> Bool {

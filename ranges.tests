@@ -59,3 +59,35 @@ test "a set agrees with a flag for each position" (capacity: u8, spans: List<(Po
     expect set.count == run_count(members) and set.size == members.count(is_member => is_member)
   }
 }
+
+test "spans are joined unless there's space between them" {
+  span = Span { start: 4, end: 8 }
+  expect span.joined(Span { start: 8, end: 9 }) == Span { start: 4, end: 9 }
+  expect span.joined(Span { start: 2, end: 5 }) == Span { start: 2, end: 8 }
+  expect span.joined(Span { start: 5, end: 6 }) == span
+  expect span.joined(each(Span { start: 2, end: 3 }, Span { start: 9, end: 10 })) is none
+
+  empty = Span { start: 20, end: 20 }
+  expect span.joined(empty) == span and empty.joined(span) == span
+}
+
+test "a table has room for two spans if it can hold the runs that they'd leave" {
+  mask = each(0..256)
+  members = List.filled_by(8, at => ((mask >> at) & 1) == 1)
+  capacity = run_count(members) + each(0..3)
+  var set = RangeSet.new(capacity), spans = List<Span>()
+  for at, is_member in members {
+    if is_member { set.add(span_of(at, at)) }
+    for last in at..8 { spans.push(span_of(at, last)) }
+  }
+
+  for a in spans {
+    for b in spans {
+      if a.joined(b) is not none { continue }
+
+      var wanted = copy members
+      for span in [a, b] { wanted[span.start..span.end].fill(true) }
+      expect set.has_room_for_both(a, b) == (run_count(wanted) <= capacity)
+    }
+  }
+}

@@ -79,6 +79,58 @@ pub proof fn count_with_span(set: RangeSet, span: Span) {
   }
 }
 
+// The runs that start below a position are the ranges that do.
+proof fn runs_below(set: RangeSet, position: Int, count: Int) {
+  require position >= 0, 0 <= count <= set.count
+  require every i in 0..set.count { (set.ranges[i].start < position) == (i < count) }
+  claim set.runs(0, position) == count
+
+  end = if count == 0 { 0 } else { set.ranges[count - 1].end }
+  if count > 0 { totals_of_first(set, count) }
+  prove set.runs(min(position, end), max(position, end)) == 0
+}
+
+// A span makes one run of itself and the ranges that it touches, which are `first..end`.
+proof fn count_with_merged(set: RangeSet, span: Span, first: Int, end: Int) {
+  require span.start < span.end, 0 <= first <= set.count, 0 <= end <= set.count
+  require every i in 0..set.count { (set.ranges[i].end < span.start) == (i < first) }
+  require every i in 0..set.count { (set.ranges[i].start <= span.end) == (i < end) }
+  claim set.count_with(span) == set.count + 1 - (end - first)
+
+  totals(set)
+  count_with_below(set, span, position_limit)
+  runs_below(set, span.start, first + Int(set.has(span.start - 1)))
+  runs_below(set, min(span.end + 1, position_limit), end)
+}
+
+proof fn totals_with_both_below(set: RangeSet, a: Span, b: Span, end: Int) {
+  require end >= 0, a.is_apart_from(b)
+  decreases end
+  claim range_list(0, end).count(position => set.has_with_both(a, b, position))
+      + set.members(0, end)
+    == range_list(0, end).count(position => set.has(position) or a.has(position))
+      + range_list(0, end).count(position => set.has(position) or b.has(position))
+  claim range_list(0, end).count(position => set.starts_run_with_both(a, b, position))
+      + set.runs(0, end)
+    == range_list(0, end).count(position => set.starts_run_with(a, position))
+      + range_list(0, end).count(position => set.starts_run_with(b, position))
+
+  if end > 0 { totals_with_both_below(set, a, b, end - 1) }
+}
+
+// Spans that are apart each change the totals by as much as they would alone.
+pub proof fn totals_with_both(set: RangeSet, a: Span, b: Span) {
+  require a.is_apart_from(b)
+  claim set.size_with_both(a, b) == set.size_with(a) + set.size_with(b) - set.size
+  claim set.count_with_both(a, b) == set.count_with(a) + set.count_with(b) - set.count
+  claim set.count_with(a) <= set.count + 1 and set.count_with(b) <= set.count + 1
+
+  totals(set)
+  totals_with_both_below(set, a, b, position_limit)
+  count_with_span(set, a)
+  count_with_span(set, b)
+}
+
 // A span adds no more positions than it has, and at most one run.
 pub proof fn growth_is_bounded(now: RangeSet, earlier: RangeSet, span: Span) {
   require now.is_union_of(earlier, span)
