@@ -49,7 +49,11 @@ fn main() {
 
 A call fails with `:out_of_bounds`, `:out_of_scratch(limit)`, `:already_streamed`, `:too_large` or `:wrong_request`. **Read fields before you stream,** since a byte that was streamed without being saved can't be had again.
 
-A call that's refused changes nothing, but `begin` is an exception: it ends the last request even if it's refused. Until one succeeds, no request is open, so every view is refused and `used` gives zeros.
+`follow` takes a link's offset and count as one read, so it saves both or neither. The limits are judged on what would be saved once both are: a byte that they share counts once, and a fixed number counts for nothing.
+
+A call that's refused fetches nothing and changes nothing, with two exceptions:
+- `begin` ends the last request even if it's refused. Until one succeeds, no request is open, so every view is refused and `used` gives zeros.
+- A link that leads outside its base fails with `:out_of_bounds` after its fields have been read. They stay saved, since they can't be fetched again.
 
 ## Providing the memory
 Implement the `Memory` port, whose `size()` says how much is shared and whose `fetch(at, edit into)` copies bytes out. Keep the same provider for a whole request, and don't fetch from it yourself. hosts/race.c provides it from C, over `mmap`. To try your own service, use `simulated.Client`, which changes its bytes between reads and counts the fetches of each.

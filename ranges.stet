@@ -97,6 +97,8 @@ pub inline fn RangeSet.overlaps(self, span: Span) -> Bool {
   index < @count and @ranges[index].start < span.end
 }
 
+pub fn RangeSet.spare_ranges(self) -> Size { @ranges.size - @count }
+
 // Whether the table has room for a span that isn't empty. One that touches a range needs none.
 pub inline fn RangeSet.has_room_for(self, span: Span) -> Bool {
   claim if span.start < span.end { result == @has_slot_for(span) }
@@ -117,8 +119,7 @@ pub fn RangeSet.has_room_for_both(self, a: Span, b: Span) -> Bool {
   claim result == (@count_with_both(a, b) <= @capacity())
 
   proof totals_with_both(self, a, b)
-  needed = @count + 2
-  needed <= @ranges.size or needed - @count_touching(a) - @count_touching(b) <= @ranges.size
+  @spare_ranges() + @count_touching(a) + @count_touching(b) >= 2
 }
 
 // Counts the ranges that a span would be merged with.

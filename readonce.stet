@@ -34,8 +34,8 @@ pub data Limits {
 pub type Limit = bytes | ranges | payloads
 
 // A call that's refused with one of these has fetched nothing and changed nothing, except that
-// `begin` has ended the last request, and `follow` may have saved its link's fields. One that your
-// closure fails with is only passed on.
+// `begin` has ended the last request, and a link that leads outside its base has had its fields
+// saved. One that your closure fails with is only passed on.
 pub type Error =
   // An offset or a size leads outside its view, or a request lies outside the shared memory.
   | out_of_bounds
@@ -277,7 +277,8 @@ pub type Field =
 pub data Link { offset: Field, count: Field, item_size: Size = 1 }
 
 // Returns the part of `base` that a record's link points to, without fetching it. The offset counts
-// from the start of `base`, which is usually the request or the record itself.
+// from the start of `base`, which is usually the request or the record itself. The offset and the
+// count are one read, so both are saved or neither is.
 pub inline fn Reader.follow(edit self, record: View, link: Link, base: View) -> View fails Error
     uses Memory {
   claim if not (@accepts(record) and @accepts(base)) {
@@ -322,9 +323,9 @@ pub inline fn Reader.follow(edit self, record: View, link: Link, base: View) -> 
     }
   }
 
-  // Reading the fields doesn't check the base, nor the record if both fields are fixed.
   _ = @span_of(record)
   _ = @span_of(base)
+  @scratch.admit_both(record.field_span(link.offset), record.field_span(link.count))
 
   offset = @field(record, link.offset)
   count = @field(record, link.count)
@@ -342,6 +343,17 @@ pub inline fn Reader.follow(edit self, record: View, link: Link, base: View) -> 
   }
 
   base.part(offset, i128(count) * link.item_size)
+}
+
+// Where a field of this record is. A fixed number has no bytes.
+inline fn View.field_span(self, field: Field) -> Span fails Error {
+  match field {
+    :fixed(_) => @part(0, 0).span
+    :u8(at) => @part(at, 1).span
+    :le16(at) | :be16(at) => @part(at, 2).span
+    :le32(at) | :be32(at) => @part(at, 4).span
+    :le64(at) | :be64(at) => @part(at, 8).span
+  }
 }
 
 inline fn Reader.field(edit self, record: View, field: Field) -> u64 fails Error {

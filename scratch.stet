@@ -119,6 +119,37 @@ fn Scratch.save_gaps(edit self, span: Span) {
   }
 }
 
+// Judges two spans as one read, and fails with nothing changed unless both can be saved. If it
+// succeeds, then so will saving `first` and then `second`.
+pub inline fn Scratch.admit_both(edit self, first: Span, second: Span) {
+  if not @plainly_takes(first, second) { @admit_by_counting(first, second) }
+}
+
+// Whether two spans would fit even if each byte and range were new. That's usual, and quick to see.
+inline fn Scratch.plainly_takes(self, a: Span, b: Span) -> Bool {
+  a.size() + b.size() <= @bytes.size - @saved.size
+    and @saved.spare_ranges() >= 2
+    and not (@streamed.overlaps(a) or @streamed.overlaps(b))
+}
+
+fn Scratch.admit_by_counting(edit self, first: Span, second: Span) {
+  @check_both(first, second)
+
+  // The first may only fit once the second has joined it to a range, or joined two others.
+  if not @saved.has_room_for(first) { _ = @save(second) }
+}
+
+fn Scratch.check_both(self, a: Span, b: Span) {
+  if a.joined(b) is some(both) {
+    if not both.is_empty() { @check_room(both, @count_missing(both)) }
+    return
+  }
+
+  missing = @count_missing(a) + @count_missing(b)
+  if missing > @bytes.size - @saved.size { fail Error.out_of_scratch(:bytes) }
+  if not @saved.has_room_for_both(a, b) { fail Error.out_of_scratch(:ranges) }
+}
+
 inline fn Scratch.check_room(self, span: Span, missing: Size) {
   if missing > @bytes.size - @saved.size { fail Error.out_of_scratch(:bytes) }
   if not @saved.has_room_for(span) { fail Error.out_of_scratch(:ranges) }
