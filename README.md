@@ -68,8 +68,8 @@ These hold for any bytes that the client supplies, and any series of calls, incl
 - **In bounds.** `part` and `rest` succeed exactly when they stay inside their view. A number lies inside its record. `follow` stays inside its base, and uses the same offset and count that any earlier read of those fields gave.
 - **Only what you ask for.** A call fetches only bytes of the view, the number or the link's two fields that it's given.
 - **Old views.** Each of the Reader's calls refuses a view once `begin` has been called again, whether or not that succeeded, and for the next 2^64 - 1 requests. After any `begin`, `used` gives zeros.
-- **No needless refusal.** A read or a stream is refused exactly when it's out of bounds, has the wrong request's view, needs a byte that was streamed, or wouldn't fit the limits or its destination, and its failure says which. `follow` is refused only for such a view or field, or if its link leads outside its base. In particular, you can always save fields whose sizes and number are within the limits, and then stream a payload if the limits allow one. `used` gives the true counts.
-- **Clean failure.** A call that the Reader refuses has fetched nothing and changed neither the Reader nor your buffer, except that `begin` has ended the last request, and `follow` may have saved its link's fields.
+- **No needless refusal.** A read or a stream is refused exactly when it's out of bounds, has the wrong request's view, needs a byte that was streamed, or wouldn't fit the limits or its destination, and its failure says which. The same goes for a link's two fields, taken as one read, and once they're read `follow` fails only if the link leads outside its base. In particular, you can always save fields whose sizes and number are within the limits, and then stream a payload if the limits allow one. `used` gives the true counts.
+- **Clean failure.** A call that the Reader refuses has fetched nothing and changed neither the Reader nor your buffer, except that `begin` has ended the last request, and a link that leads outside its base has had both of its fields saved. A call that runs out of scratch space is never an exception.
 - **No crash.** Narrowing a view never panics. Beginning a request, reading it and streaming it never panic, hang or allocate.
 
 The proofs stop here:
@@ -82,7 +82,6 @@ Your own claims can build on the package's, as those in slow/importer.sh do. `mu
 ## What's only tested
 - `stream`'s chunks fill its buffer, and it fetches nothing more once its sink has failed.
 - `with_bytes` passes on its closure's failure, and keeps the bytes saved.
-- Which failure `follow` gives if both of its fields would be refused.
 - The failures' messages, the simulated client and the demo.
 
 tests/model.tests also compares every call with a plain version, under a client that scrambles its memory. test/hosts.sh races the demo's service against another process, on real shared memory. test/importer.sh and slow/importer.sh add the package to a new project, and prove a service's claims there.

@@ -119,36 +119,44 @@ fn Scratch.save_gaps(edit self, span: Span) {
   }
 }
 
-// Judges two spans as one read, and fails with nothing changed unless both can be saved. If it
-// succeeds, then so will saving `first` and then `second`.
-pub inline fn Scratch.admit_both(edit self, first: Span, second: Span) {
-  if not @plainly_takes(first, second) { @admit_by_counting(first, second) }
+// Judges two spans as one read, and fails unless both can be saved. Then at least one of them fits
+// by itself, and the other does once that one is saved.
+pub inline fn Scratch.check_both(self, a: Span, b: Span) {
+  claim if @refusal_to_save_both(a, b) is some(error) { fails error } else { succeeds }
+
+  if not @plainly_takes(a, b) { @check_by_counting(a, b) }
 }
 
 // Whether two spans would fit even if each byte and range were new. That's usual, and quick to see.
 inline fn Scratch.plainly_takes(self, a: Span, b: Span) -> Bool {
+  claim if result { @refusal_to_save_both(a, b) is none }
+
+  proof ranges.bounds_with_both(@saved, a, b)
   a.size() + b.size() <= @bytes.size - @saved.size
     and @saved.spare_ranges() >= 2
     and not (@streamed.overlaps(a) or @streamed.overlaps(b))
 }
 
-fn Scratch.admit_by_counting(edit self, first: Span, second: Span) {
-  @check_both(first, second)
+fn Scratch.check_by_counting(self, a: Span, b: Span) {
+  claim if @refusal_to_save_both(a, b) is some(error) { fails error } else { succeeds }
 
-  // The first may only fit once the second has joined it to a range, or joined two others.
-  if not @saved.has_room_for(first) { _ = @save(second) }
-}
-
-fn Scratch.check_both(self, a: Span, b: Span) {
   if a.joined(b) is some(both) {
+    proof ranges.totals_with_joined(@saved, a, b, both)
+    proof ranges.size_with_span(@saved, both)
+    proof ranges.count_with_span(@saved, both)
     if not both.is_empty() { @check_room(both, @count_missing(both)) }
     return
   }
 
+  proof ranges.totals_with_both(@saved, a, b)
+  proof ranges.size_with_span(@saved, a)
+  proof ranges.size_with_span(@saved, b)
   missing = @count_missing(a) + @count_missing(b)
   if missing > @bytes.size - @saved.size { fail Error.out_of_scratch(:bytes) }
   if not @saved.has_room_for_both(a, b) { fail Error.out_of_scratch(:ranges) }
 }
+
+pub inline fn Scratch.has_range_for(self, span: Span) -> Bool { @saved.has_room_for(span) }
 
 inline fn Scratch.check_room(self, span: Span, missing: Size) {
   if missing > @bytes.size - @saved.size { fail Error.out_of_scratch(:bytes) }

@@ -131,6 +131,54 @@ pub proof fn totals_with_both(set: RangeSet, a: Span, b: Span) {
   count_with_span(set, b)
 }
 
+pub proof fn totals_with_joined(set: RangeSet, a: Span, b: Span, both: Span) {
+  require a.joined(b) == both
+  claim set.size_with_both(a, b) == set.size_with(both)
+  claim set.count_with_both(a, b) == set.count_with(both)
+
+  prove every position: Int { both.has(position) == (a.has(position) or b.has(position)) }
+}
+
+// Two spans add no more positions than they have, and at most two runs. If `a` joins no range, then
+// `b` by itself needs no more of the table than is used now or with both.
+pub proof fn bounds_with_both(set: RangeSet, a: Span, b: Span) {
+  claim set.size_with_both(a, b) <= set.size + a.size() + b.size()
+  claim set.count_with_both(a, b) <= set.count + 2
+  claim if not set.touches(a) {
+    set.count_with(b) <= max(set.count, set.count_with_both(a, b))
+  }
+
+  size_with_span(set, a)
+  size_with_span(set, b)
+  count_with_span(set, a)
+  count_with_span(set, b)
+  if a.joined(b) is some(both) {
+    totals_with_joined(set, a, b, both)
+    size_with_span(set, both)
+    count_with_span(set, both)
+  } else {
+    totals_with_both(set, a, b)
+  }
+}
+
+// Two spans add no fewer positions than either would alone.
+pub proof fn both_hold_more(set: RangeSet, a: Span, b: Span) {
+  claim set.size_with(a) <= set.size_with_both(a, b)
+  claim set.size_with(b) <= set.size_with_both(a, b)
+}
+
+pub proof fn order_is_ignored(set: RangeSet, a: Span, b: Span) {
+  claim set.size_with_both(a, b) == set.size_with_both(b, a)
+  claim set.count_with_both(a, b) == set.count_with_both(b, a)
+}
+
+// Adding one of two spans doesn't change what the totals would be with both.
+pub proof fn totals_after_one(now: RangeSet, earlier: RangeSet, added: Span, other: Span) {
+  require now.is_union_of(earlier, added)
+  claim now.size_with(other) == earlier.size_with_both(added, other)
+  claim now.count_with(other) == earlier.count_with_both(added, other)
+}
+
 // A span adds no more positions than it has, and at most one run.
 pub proof fn growth_is_bounded(now: RangeSet, earlier: RangeSet, span: Span) {
   require now.is_union_of(earlier, span)
