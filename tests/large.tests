@@ -37,6 +37,23 @@ test "both ends of the largest request can be read and streamed" with Memory = V
   expect reader.u8(request, largest / 2) fails :already_streamed
 }
 
+test "a link at the end of the largest request is judged against a full table"
+    with Memory = Vast {} {
+  ranges = 1 << 16
+  var reader = Reader.new(Limits { bytes: 1 << 24, ranges })
+  request = reader.begin(0, largest)
+  for index in reverse 0..ranges { _ = reader.u8(request, largest - 3 - 2 * index) }
+
+  // The last byte needs a range of its own, and only a count between two ranges frees one.
+  apart = Link { offset: :u8(largest - 1), count: :u8(0) }
+  expect reader.follow(request, apart, request) fails :out_of_scratch(:ranges)
+  expect reader.used() == Limits { bytes: ranges, ranges, payloads: 0 }
+
+  joining = Link { offset: :u8(largest - 1), count: :u8(largest - 4) }
+  expect reader.follow(request, joining, request) == request.part(0xff, 0xfc)
+  expect reader.used() == Limits { bytes: ranges + 2, ranges, payloads: 0 }
+}
+
 test "scratch space that's filled a byte at a time, in any order, ends as one range" {
   size = 4096
   var rng = random.new(1), order = List.filled_by(size, at => at)
