@@ -91,10 +91,11 @@ These are the best times of bench/main.stet on one x86-64 core, from a build by 
 
 | Work | Time |
 |-|-:|
-| Beginning a request and reading 8 fields | 60 ns |
-| Reading a saved field again | 5 ns |
-| Following 32 links, and reading what they point to | 2 µs, or 0.7 µs if their table is saved first |
-| Copying a whole request of 64 KiB, for comparison | 1.5 µs |
-| Streaming 256 MiB | 18 ms, the same as a plain copy |
+| Beginning a request and reading 8 fields | 36 ns |
+| Reading a saved field again | 3 ns |
+| Following 32 links, and reading what they point to | 1.6 µs, or 0.7 µs if their table is saved first |
+| Following a link whose fields are saved | 7 ns, or 12 ns if the scratch space is nearly full |
+| Copying a whole request of 64 KiB, for comparison | 0.8 µs |
+| Streaming 256 MiB | 9 ms, the same as a plain copy |
 
-A first read below bytes that are already saved has to move them, so a request's worst case grows with the square of its limits. Filling 4 KiB backward a byte at a time takes 0.1 ms, and filling 64 KiB in random order, with no limit on ranges, about 0.3 s. The client's offsets choose that order, and with limits of 16 MiB and 65,536 ranges it can cost 10 s. So keep the limits near what your requests need, and stream what's large.
+A first read below bytes that are already saved has to move them, so a request's worst case grows with the square of its limits. Filling 4 KiB backward a byte at a time takes 0.1 ms, and filling 64 KiB in random order, with no limit on ranges, about 0.2 s. The client's offsets choose that order, and with limits of 16 MiB and 65,536 ranges it can cost 10 s. So keep the limits near what your requests need, and stream what's large.

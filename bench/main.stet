@@ -53,6 +53,19 @@ fn follow_links(edit reader: Reader, at: Int, saves_table: Bool) -> Int {
   total
 }
 
+fn follow_saved_links(edit reader: Reader, at: Int) -> Int {
+  request = reader.begin(at, request_size)
+  entries = request.part(0, 8 * entry_count)
+  reader.save(entries)
+
+  var total = 0
+  for entry in 0..entry_count {
+    total += reader.follow(entries.part(8 * entry, 8), entry_link, request).size()
+  }
+
+  total
+}
+
 fn read_bytes(edit reader: Reader, at: Int, order: [Int]) -> Int {
   request = reader.begin(at, request_size)
   order.sum(offset => Int(reader.u8(request, offset)))
@@ -87,6 +100,7 @@ fn main() {
   scattered = shuffled(request_size)
   var buffer = List.filled(request_size, u8(0))
   var reader = Reader.new()
+  var full = Reader.new(Limits { bytes: 8 * entry_count, ranges: 1 })
   var large = Reader.new(Limits { bytes: request_size, ranges: request_size })
 
   report = with Memory = Quiet { bytes: requests() } {
@@ -95,6 +109,8 @@ fn main() {
       bench.time("8 fields, 10 times each", starts, at => read_fields(edit reader, at, 10))
       bench.time("32 links", starts, at => follow_links(edit reader, at, false))
       bench.time("32 links, table saved first", starts, at => follow_links(edit reader, at, true))
+      bench.time("32 saved links alone", starts, at => follow_saved_links(edit reader, at))
+      bench.time("the same, with no room to spare", starts, at => follow_saved_links(edit full, at))
       bench.time("copying a 64 KiB request", starts, at => {
         Memory.fetch(at, edit buffer)
         buffer[0]
