@@ -105,6 +105,8 @@ fn Scratch.save_gaps(edit self, span: Span) {
 
     // Moving bytes out of a gap's way loses none of them.
     invariant @keeps_bytes_of(old self) and @holds_what_was_fetched()
+
+    // Nothing is saved but what was fetched, and no byte is fetched twice.
     invariant @has_fetched_all_saved_since(old self)
     invariant fetched_once(old self, self, Span { start: span.start, end: rest.start })
     invariant @saved.has_slot_for(rest)

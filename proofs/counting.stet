@@ -161,22 +161,9 @@ pub proof fn bounds_with_both(set: RangeSet, a: Span, b: Span) {
   }
 }
 
-// Two spans add no fewer positions than either would alone.
-pub proof fn both_hold_more(set: RangeSet, a: Span, b: Span) {
-  claim set.size_with(a) <= set.size_with_both(a, b)
-  claim set.size_with(b) <= set.size_with_both(a, b)
-}
-
 pub proof fn order_is_ignored(set: RangeSet, a: Span, b: Span) {
   claim set.size_with_both(a, b) == set.size_with_both(b, a)
   claim set.count_with_both(a, b) == set.count_with_both(b, a)
-}
-
-// Adding one of two spans doesn't change what the totals would be with both.
-pub proof fn totals_after_one(now: RangeSet, earlier: RangeSet, added: Span, other: Span) {
-  require now.is_union_of(earlier, added)
-  claim now.size_with(other) == earlier.size_with_both(added, other)
-  claim now.count_with(other) == earlier.count_with_both(added, other)
 }
 
 // A span adds no more positions than it has, and at most one run.

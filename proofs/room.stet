@@ -34,7 +34,6 @@ pub proof fn one_fits_first(scratch: Scratch, a: Span, b: Span) {
 
   ranges.bounds_with_both(scratch.saved, a, b)
   ranges.order_is_ignored(scratch.saved, a, b)
-  ranges.both_hold_more(scratch.saved, a, b)
   ranges.count_with_span(scratch.saved, a)
 }
 
@@ -43,6 +42,4 @@ pub proof fn other_fits_next(now: Scratch, earlier: Scratch, saved: Span, other:
   require now.has_saved(earlier, saved)
   require earlier.refusal_to_save_both(saved, other) is none
   claim now.refusal_to_save(other) is none
-
-  ranges.totals_after_one(now.saved, earlier.saved, saved, other)
 }
