@@ -5,7 +5,7 @@
 
 pub module
 
-part proofs/lemmas
+part messages, proofs/lemmas
 
 import ./ranges { Span }
 import ./scratch { Scratch }
@@ -43,9 +43,9 @@ pub type Error =
   | out_of_scratch(Limit)
   // The call needs a byte that was streamed without being saved, and so can't be had again.
   | already_streamed
-  // A payload is larger than the place that it was to be streamed into.
+  // A payload or a message is larger than the place that it was to go, or than 2^56 bytes.
   | too_large
-  // The view isn't part of the request that's being read. This is the service's own mistake.
+  // The view or message isn't part of the request that's open. This is the service's own mistake.
   | wrong_request
 
 Error is Shown {
@@ -63,6 +63,9 @@ Error is Shown {
 // A part of one request, such as a record, a field or a payload. It holds no bytes, and making one
 // fetches none. Use it only with the Reader that it came from.
 pub type View { span: Span, request_id: u64 }
+
+// What there is before the first request, whose id is 1.
+const no_request = View { span: Span { start: 0, end: 0 }, request_id: 0 }
 
 pub fn View.size(self) -> Size {
   claim result == @end() - @start()
@@ -118,8 +121,7 @@ pub unique type Reader { scratch: Scratch, request: View, is_open: Bool }
 pub fn Reader.new(limits: Limits = Limits {}) -> Reader {
   claim result.has_limits(limits)
 
-  nothing = View { span: Span { start: 0, end: 0 }, request_id: 0 }
-  Reader { scratch: Scratch.new(limits), request: nothing, is_open: false }
+  Reader { scratch: Scratch.new(limits), request: no_request, is_open: false }
 }
 
 // Begins the request that has `size` bytes at offset `at` of the shared memory, and returns a view

@@ -1,7 +1,7 @@
 // Requests at the far end of the sizes that the package allows.
 
 import random
-import readonce { Limits, Link, Memory, Reader }
+import readonce { Limits, Link, Memory, Reader, Room }
 import readonce/simulated { Client }
 
 const largest = 1 << 56
@@ -70,4 +70,17 @@ test "scratch space that's filled a byte at a time, in any order, ends as one ra
 
   expect reader.used() == Limits { bytes: size, ranges: 1, payloads: 0 }
   expect client.bytes_fetched() == size and client.bytes_fetched_again() == 0
+}
+
+test "a message may be as large as the largest request, and no larger" with Memory = Vast {} {
+  var reader = Reader.new(), room = Room.new(300)
+  earlier = reader.begin(0, largest)
+  request = reader.begin(0, largest)
+  reader.join([request], edit room)
+  expect room.message().size() == largest
+  expect reader.join([request, request.part(0, 1)], edit room) fails :too_large
+  expect reader.join([request, request, earlier], edit room) fails :wrong_request
+
+  // These add up to 2^64.
+  expect reader.join(List.filled(256, request), edit room) fails :too_large
 }

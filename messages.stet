@@ -1,0 +1,70 @@
+// Messages: views of one request, called pieces, that are read as if they lay end to end.
+
+part of readonce
+
+import sorted
+import ./places { Piece }
+import ./ranges { Span, position_limit }
+
+// The room for one message's pieces. Each `join` replaces the message that it held.
+pub type Room { request: View, pieces: List<Piece>, by_place: List<Piece>, count: Size, size: Size }
+  where count <= pieces.size and by_place.size == pieces.size
+
+// Allocates room for `capacity` pieces. Until it's been joined into, its message is refused as an
+// old one is.
+pub fn Room.new(capacity: Size) -> Room {
+  pieces = List.filled(capacity, Piece.empty())
+  Room { request: no_request, pieces, by_place: pieces, count: 0, size: 0 }
+}
+
+// Returns all of the message that was last joined here. The room can't be reused while that, or any
+// part of it, is still needed.
+pub fn Room.message(self) -> Message {
+  Message {
+    request: @request,
+    pieces: @pieces[..@count],
+    by_place: @by_place[..@count],
+    window: View { ..@request, span: Span { start: 0, end: @size } },
+  }
+}
+
+// Some pieces of one request, laid end to end, or a part of those. Like a View, it holds no bytes.
+//
+// `by_place` has the same pieces as `pieces`, in the order that they start in the shared memory.
+// `window` says which of their bytes this is, and counts from the start of the first piece.
+pub type Message { request: View, pieces: [Piece], by_place: [Piece], window: View }
+
+pub fn Message.size(self) -> Size { @window.size() }
+
+// Returns the `size` bytes at offset `at`. Any integers will do, so pass the client's as they are.
+pub inline fn Message.part(self, at: i128, size: i128) -> Message fails Error {
+  Message { ..self, window: @window.part(at, size) }
+}
+
+// Returns everything from offset `at` on.
+pub fn Message.rest(self, at: i128) -> Message fails Error {
+  Message { ..self, window: @window.rest(at) }
+}
+
+// Joins views of the open request into one message, which `room.message()` then returns. They may
+// be empty, lie in any order, overlap or repeat. It fails with `:too_large` if there are more than
+// the room holds, or if their sizes add up to more than 2^56.
+pub fn Reader.join(self, pieces: [View], edit room: Room) fails Error {
+  if not @is_open { fail :wrong_request }
+  for piece in pieces { _ = @span_of(piece) }
+  size = pieces.sum(piece => i128(piece.size()))
+  if size > position_limit or pieces.size > room.pieces.size { fail :too_large }
+
+  var at = 0
+  for index, piece in pieces {
+    room.pieces[index] = Piece { at, span: piece.span }
+    at += piece.size()
+  }
+
+  edit by_place = room.by_place[..pieces.size]
+  by_place.copy_from(room.pieces[..pieces.size])
+  sorted.sort_unstable(edit by_place, (a, b) => a.span.start < b.span.start)
+  room.request = @request
+  room.count = pieces.size
+  room.size = at
+}
