@@ -2,8 +2,12 @@
 
 part proofs/counting
 
+import ./places { Places }
+
 // The positions from `start` up to, but not including, `end`.
 pub data Span { start: Size, end: Size } where start <= end
+
+pub fn Span.empty() -> Span { Span { start: 0, end: 0 } }
 
 pub fn Span.size(self) -> Size { @end - @start }
 
@@ -122,6 +126,13 @@ pub fn RangeSet.has_room_for_both(self, a: Span, b: Span) -> Bool {
   @spare_ranges() + @count_touching(a) + @count_touching(b) >= 2
 }
 
+// Whether the table has room for all of these places, once they've been merged with its ranges.
+pub fn RangeSet.has_room_for_all(self, places: Places) -> Bool {
+  var count = Int(@count), rest = places
+  while rest.next_run() is some(run) { count += 1 - @count_touching(run) }
+  count <= @ranges.size
+}
+
 // Counts the ranges that a span would be merged with.
 fn RangeSet.count_touching(self, span: Span) -> Size {
   proved require span.start < span.end
@@ -150,6 +161,18 @@ pub fn RangeSet.add(edit self, span: Span) {
     prove @has(gap.span.end - 1)
     rest = rest.after(gap.span)
   }
+}
+
+// Adds places that the table has room for. A run may only fit once a later one has joined two
+// ranges, so those that don't fit at first are left for a second pass.
+pub fn RangeSet.add_all(edit self, places: Places) {
+  var rest = places
+  while rest.next_run() is some(run) {
+    if @has_room_for(run) { @add(run) }
+  }
+
+  rest = places
+  while rest.next_run() is some(run) { @add(run) }
 }
 
 // Adds a gap that isn't empty, merging it with the ranges that it touches.

@@ -91,3 +91,29 @@ test "a table has room for two spans if it can hold the runs that they'd leave" 
     }
   }
 }
+
+test "a table takes any places whose runs it can hold, even if some only fit after others" {
+  mask = each(0..256)
+  members = List.filled_by(8, at => ((mask >> at) & 1) == 1)
+  capacity = run_count(members) + each(0..2)
+  var set = RangeSet.new(capacity)
+  for at, is_member in members {
+    if is_member { set.add(span_of(at, at)) }
+  }
+
+  for added in 0..256 {
+    var wanted = copy members, places = Places.empty()
+    for at in 0..8 {
+      if ((added >> at) & 1) == 0 { continue }
+      wanted[at] = true
+      places.add(span_of(at, at))
+    }
+
+    expect set.has_room_for_all(places) == (run_count(wanted) <= capacity)
+    if not set.has_room_for_all(places) { continue }
+
+    var grown = copy set
+    grown.add_all(places)
+    expect List.filled_by(8, at => grown.overlaps(span_of(at, at))) == wanted
+  }
+}
