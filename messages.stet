@@ -3,7 +3,7 @@
 part of readonce
 
 import sorted
-import ./places { Piece }
+import ./places { Piece, Places, max_listed }
 import ./ranges { Span, position_limit }
 
 // The room for one message's pieces. Each `join` replaces the message that it held.
@@ -46,6 +46,39 @@ pub fn Message.rest(self, at: i128) -> Message fails Error {
   Message { ..self, window: @window.rest(at) }
 }
 
+// Where the byte at offset `at` lies, along with the rest of its piece that's in this message.
+internal fn Message.span_at(self, at: Size) -> Span {
+  require at < @size()
+
+  offset = @window.span.start + at
+  piece = @pieces[@pieces.partition_point(other => other.at <= offset) - 1]
+  Span {
+    start: piece.span.start + (offset - piece.at),
+    end: min(piece.span.end, piece.span.start + (@window.span.end - piece.at)),
+  }
+}
+
+// The first spans are listed, which is all of a small message's. Any others start where their
+// pieces do, even if the message has been narrowed, so `by_place` has them in order.
+internal fn Message.places(self) -> Places {
+  var listed = Places.empty()
+  done = @list_spans(edit listed)
+  if done == @size() { return listed }
+  listed.with_window(@by_place, Span { ..@window.span, start: @window.span.start + done })
+}
+
+// Lists this message's spans for as long as there's room, and returns how many bytes those have.
+fn Message.list_spans(self, edit listed: Places) -> Size {
+  var done = 0
+  while done < @size() and listed.count < max_listed {
+    span = @span_at(done)
+    listed.add(span)
+    done += span.size()
+  }
+
+  done
+}
+
 // Joins views of the open request into one message, which `room.message()` then returns. They may
 // be empty, lie in any order, overlap or repeat. It fails with `:too_large` if there are more than
 // the room holds, or if their sizes add up to more than 2^56.
@@ -67,4 +100,63 @@ pub fn Reader.join(self, pieces: [View], edit room: Room) fails Error {
   room.request = @request
   room.count = pieces.size
   room.size = at
+}
+
+// Saves all of a message's bytes now, as one read.
+pub fn Reader.save_message(edit self, message: Message) fails Error uses Memory {
+  _ = @span_of(message.request)
+  @scratch.save_message(message)
+}
+
+// Saves all of a message's bytes, and copies them to the start of `destination`.
+pub fn Reader.read_message(edit self, message: Message, edit destination: [u8]) fails Error
+    uses Memory {
+  _ = @span_of(message.request)
+  if message.size() > destination.size { fail :too_large }
+  @scratch.save_message(message)
+  @scratch.gather_message(message, 0, edit destination[..message.size()])
+}
+
+// Each of these reads the number at offset `at` of a message, which may cross from piece to piece.
+
+pub fn Reader.message_u8(edit self, record: Message, at: i128) -> u8 fails Error uses Memory {
+  var bytes = [u8(0); 1]
+  @read_message(record.part(at, 1), edit bytes)
+  bytes[0]
+}
+
+pub fn Reader.message_le16(edit self, record: Message, at: i128) -> u16 fails Error uses Memory {
+  var bytes = [u8(0); 2]
+  @read_message(record.part(at, 2), edit bytes)
+  bytes.load_le16(0)
+}
+
+pub fn Reader.message_le32(edit self, record: Message, at: i128) -> u32 fails Error uses Memory {
+  var bytes = [u8(0); 4]
+  @read_message(record.part(at, 4), edit bytes)
+  bytes.load_le32(0)
+}
+
+pub fn Reader.message_le64(edit self, record: Message, at: i128) -> u64 fails Error uses Memory {
+  var bytes = [u8(0); 8]
+  @read_message(record.part(at, 8), edit bytes)
+  bytes.load_le64(0)
+}
+
+pub fn Reader.message_be16(edit self, record: Message, at: i128) -> u16 fails Error uses Memory {
+  var bytes = [u8(0); 2]
+  @read_message(record.part(at, 2), edit bytes)
+  bytes.load_be16(0)
+}
+
+pub fn Reader.message_be32(edit self, record: Message, at: i128) -> u32 fails Error uses Memory {
+  var bytes = [u8(0); 4]
+  @read_message(record.part(at, 4), edit bytes)
+  bytes.load_be32(0)
+}
+
+pub fn Reader.message_be64(edit self, record: Message, at: i128) -> u64 fails Error uses Memory {
+  var bytes = [u8(0); 8]
+  @read_message(record.part(at, 8), edit bytes)
+  bytes.load_be64(0)
 }

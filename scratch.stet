@@ -1,6 +1,6 @@
 // The record of what one request has fetched. Only this module fetches shared bytes.
 
-part proofs/room, proofs/values
+part scattered, proofs/room, proofs/values
 
 import ./ranges { Gap, RangeSet, Span, position_limit }
 import ./readonce { Error, Limits, Memory }

@@ -2,6 +2,7 @@
 
 import readonce { Limits, Memory, Message, Reader, Room, View }
 import readonce/simulated { Client }
+import ./numbers { Number }
 
 // Each byte's value starts out as its position.
 with Memory = Client(List.filled_by(32, at => u8(at)), :inverts)
@@ -14,6 +15,19 @@ fn joined(reader: Reader, request: View, pieces: [(Int, Int)]) -> Room {
 }
 
 fn used(bytes: Size, ranges: Size, payloads: Size) -> Limits { Limits { bytes, ranges, payloads } }
+
+// The position of each byte that's been fetched, as often as it has been.
+fn fetched() -> List<Int> {
+  var positions = List<Int>()
+  for at, count in Memory.fetch_counts { positions.grow_by(count, at) }
+  positions
+}
+
+fn bytes_of(edit reader: Reader, message: Message) -> List<u8> {
+  var bytes = List.filled(message.size(), u8(0))
+  reader.read_message(message, edit bytes)
+  bytes
+}
 
 test "joining adds up the sizes, and fetches and uses nothing" {
   var reader = Reader.new(used(0, 0, 0))
@@ -68,4 +82,74 @@ test "a room is reused, and keeps its message if a join is refused" {
   reader.join([request.part(3, 2)], edit room)
   expect reader.join([request, request, request], edit room) fails :too_large
   expect room.message().size() == 2
+}
+
+test "a number crosses from piece to piece, and agrees with the request's own bytes" {
+  var reader = Reader.new()
+  request = reader.begin(0, 32)
+  room = joined(reader, request, [(20, 3), (9, 0), (4, 5)])
+  message = room.message()
+  expect reader.message_be32(message, 1) == 0x15160405 and reader.used() == used(4, 2, 0)
+  expect reader.message_be32(message, 5) fails :out_of_bounds
+  expect bytes_of(edit reader, message.part(2, 3)) == [22, 4, 5] and reader.u8(request, 4) == 4
+  expect fetched() == [4, 5, 21, 22]
+}
+
+test "each kind of number is read wherever it's cut, and has to lie inside its message" {
+  number = each(Number.all)
+  var reader = Reader.new()
+  request = reader.begin(0, 32)
+  room = joined(reader, request, [(20, 9), (3, 1), (0, 0), (1, 1), (8, 9)])
+  message = room.message().part(1, 18)
+  expected: List<u8> = [21, 22, 23, 24, 25, 26, 27, 28, 3, 1, 8, 9, 10, 11, 12, 13, 14, 15]
+  outside: i128 = each(-1, 19 - number.size, i128.max_value(), i128.min_value())
+  expect number.read_message(edit reader, message, outside) fails :out_of_bounds
+
+  at = each(0..=18 - number.size)
+  expect number.read_message(edit reader, message, at) == number.decode(expected[at..])
+  expect fetched() == expected[at..at + number.size].map(byte => Int(byte)).sorted()
+}
+
+test "pieces that overlap are saved once, and copied to a destination that they fit" {
+  var reader = Reader.new(Limits { bytes: 6, ranges: 1 }), destination = [u8(99); 9]
+  request = reader.begin(0, 32)
+  room = joined(reader, request, [(4, 2), (0, 2), (1, 4)])
+  expect reader.read_message(room.message(), edit destination[..7]) fails :too_large
+  expect fetched().is_empty() and destination == [u8(99); 9]
+
+  reader.read_message(room.message(), edit destination[..each(8, 9)])
+  expect destination == [4, 5, 0, 1, 1, 2, 3, 4, 99] and reader.used() == used(6, 1, 0)
+  expect fetched() == [0, 1, 2, 3, 4, 5]
+}
+
+test "a read that's one byte too many fetches nothing, and leaves its destination alone" {
+  var reader = Reader.new(Limits { bytes: 5, ranges: 1 }), destination = [u8(99); 8]
+  request = reader.begin(0, 32)
+  room = joined(reader, request, [(4, 2), (0, 2), (1, 4)])
+  expect reader.read_message(room.message(), edit destination) fails :out_of_scratch(:bytes)
+  expect reader.save_message(room.message()) fails :out_of_scratch(:bytes)
+  expect fetched().is_empty() and destination == [u8(99); 8] and reader.used() == used(0, 0, 0)
+}
+
+test "a piece gets a range if another piece frees one" {
+  var reader = Reader.new(Limits { ranges: 2 })
+  request = reader.begin(0, 32)
+  expect reader.u8(request, 0) == 0 and reader.u8(request, 2) == 2
+
+  apart = joined(reader, request, [(10, 1), (20, 1)])
+  expect reader.message_be16(apart.message(), 0) fails :out_of_scratch(:ranges)
+  expect fetched() == [0, 2]
+
+  joining = joined(reader, request, [(10, 1), (1, 1)])
+  expect reader.message_be16(joining.message(), 0) == 0x0a01 and reader.used() == used(4, 2, 0)
+}
+
+test "so does one that lies below the piece that frees it" {
+  var reader = Reader.new(Limits { ranges: 2 })
+  request = reader.begin(0, 32)
+  expect reader.u8(request, 20) == 20 and reader.u8(request, 22) == 22
+
+  room = joined(reader, request, [(10, 1), (21, 1)])
+  reader.save_message(room.message())
+  expect reader.used() == used(4, 2, 0) and fetched() == [10, 20, 21, 22]
 }

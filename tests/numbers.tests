@@ -1,6 +1,6 @@
 // Tries every kind of number at the edges of a record that's smaller than its request.
 
-import readonce { Field, Link, Memory, Reader, View }
+import readonce { Field, Link, Memory, Message, Reader, View }
 import readonce/simulated { Client }
 
 pub table Number | size: Size | is_big_endian: Bool {
@@ -22,6 +22,18 @@ pub fn Number.read(self, edit reader: Reader, record: View, at: i128) -> u64 {
     :be16 => reader.be16(record, at)
     :be32 => reader.be32(record, at)
     :be64 => reader.be64(record, at)
+  }
+}
+
+pub fn Number.read_message(self, edit reader: Reader, record: Message, at: i128) -> u64 {
+  match self {
+    :u8 => reader.message_u8(record, at)
+    :le16 => reader.message_le16(record, at)
+    :le32 => reader.message_le32(record, at)
+    :le64 => reader.message_le64(record, at)
+    :be16 => reader.message_be16(record, at)
+    :be32 => reader.message_be32(record, at)
+    :be64 => reader.message_be64(record, at)
   }
 }
 
