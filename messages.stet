@@ -160,3 +160,25 @@ pub fn Reader.message_be64(edit self, record: Message, at: i128) -> u64 fails Er
   @read_message(record.part(at, 8), edit bytes)
   bytes.load_be64(0)
 }
+
+// Does what `stream` does, with a message as one payload. Its chunks fill `buffer` across the
+// pieces. It fails with `:already_streamed` if the message holds the same unsaved byte twice.
+pub fn Reader.stream_message<E>(
+  edit self,
+  payload: Message,
+  edit buffer: [u8],
+  sink: fn([u8]) fails E,
+) fails Error | E uses Memory {
+  require buffer.size > 0 or payload.size() == 0
+
+  _ = @span_of(payload.request)
+  @scratch.stream_message(payload, edit buffer, sink)
+}
+
+// Streams a message straight into the start of `destination`, with no buffer between them.
+pub fn Reader.stream_message_into(edit self, payload: Message, edit destination: [u8]) fails Error
+    uses Memory {
+  _ = @span_of(payload.request)
+  if payload.size() > destination.size { fail :too_large }
+  @scratch.stream_message(payload, edit destination, _ => {})
+}

@@ -36,6 +36,50 @@ fn Scratch.count_all_missing(self, places: Places) -> Size {
   missing
 }
 
+// Passes a message to `sink` a buffer at a time, and records that its unsaved bytes are gone.
+pub fn Scratch.stream_message<E>(
+  edit self,
+  message: Message,
+  edit buffer: [u8],
+  sink: fn([u8]) fails E,
+) {
+  require buffer.size > 0 or message.size() == 0
+
+  // This comes before the first fetch, since `sink` may fail at any chunk.
+  @mark_streamed(message.places())
+
+  var done = 0
+  while done < message.size() {
+    size = min(buffer.size, message.size() - done)
+    @gather_message(message, done, edit buffer[..size])
+    sink(buffer[..size])
+    done += size
+  }
+}
+
+// Takes places as one payload.
+fn Scratch.mark_streamed(edit self, places: Places) {
+  _ = @count_all_missing(places)  // This fails if one of them is gone.
+  if @repeats_unsaved(places) { fail Error.already_streamed }
+  if not @streamed.has_room_for_all(places) { fail Error.out_of_scratch(:payloads) }
+  @streamed.add_all(places)
+}
+
+// Whether two of the spans share a byte that isn't saved, which streaming would fetch twice.
+fn Scratch.repeats_unsaved(self, places: Places) -> Bool {
+  var reach = 0, rest = places
+  while rest.next_span() is some(span) {
+    if span.start < reach {
+      shared = Span { ..span, end: min(span.end, reach) }
+      if not @saved.first_gap(shared).span.is_empty() { return true }
+    }
+
+    reach = max(reach, span.end)
+  }
+
+  false
+}
+
 // Fills `out` with a message's bytes from offset `at` on, taking those that are saved from their
 // copy.
 pub fn Scratch.gather_message(self, message: Message, at: Size, edit out: [u8]) {

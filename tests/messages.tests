@@ -153,3 +153,100 @@ test "so does one that lies below the piece that frees it" {
   reader.save_message(room.message())
   expect reader.used() == used(4, 2, 0) and fetched() == [10, 20, 21, 22]
 }
+
+fn chunks_of(edit reader: Reader, payload: Message, chunk_size: Size) -> List<List<u8>> {
+  var buffer = List.filled(chunk_size, u8(0)), chunks = List<List<u8>>()
+  reader.stream_message(payload, edit buffer, chunk => chunks.push(copy chunk))
+  chunks
+}
+
+test "chunks fill the buffer across the pieces" {
+  var reader = Reader.new()
+  request = reader.begin(0, 32)
+  expect reader.u8(request, 1) == 1
+
+  room = joined(reader, request, [(24, 5), (0, 3), (12, 2)])
+  expect chunks_of(edit reader, room.message(), 4) == [[24, 25, 26, 27], [28, 0, 1, 2], [12, 13]]
+  expect reader.used() == used(1, 1, 3) and fetched() == [0, 1, 2, 12, 13, 24, 25, 26, 27, 28]
+}
+
+test "a payload that's one piece too many gives its sink nothing" {
+  var reader = Reader.new(Limits { payloads: 2 }), buffer = [u8(99); 4], chunk_count = 0
+  request = reader.begin(0, 32)
+  room = joined(reader, request, [(24, 5), (0, 3), (12, 2)])
+  expect reader.stream_message(
+    room.message(),
+    edit buffer,
+    _ => chunk_count += 1,
+  ) fails :out_of_scratch(:payloads)
+  expect chunk_count == 0 and buffer == [u8(99); 4]
+  expect fetched().is_empty() and reader.used() == used(0, 0, 0)
+}
+
+test "pieces that touch are one payload, and go straight into a destination that they fit" {
+  var reader = Reader.new(Limits { payloads: 1 }), destination = [u8(99); 7]
+  request = reader.begin(0, 32)
+  room = joined(reader, request, [(0, 2), (4, 2), (2, 2)])
+  expect reader.stream_message_into(room.message(), edit destination[..5]) fails :too_large
+  expect fetched().is_empty() and destination == [u8(99); 7]
+
+  reader.stream_message_into(room.message(), edit destination)
+  expect destination == [0, 1, 4, 5, 2, 3, 99] and reader.used() == used(0, 0, 1)
+}
+
+test "a payload that holds a byte twice only streams once that byte is saved" {
+  var reader = Reader.new()
+  request = reader.begin(0, 32)
+  room = joined(reader, request, [(8, 4), (10, 4)])
+  expect chunks_of(edit reader, room.message(), 8) fails :already_streamed
+  expect fetched().is_empty() and reader.used() == used(0, 0, 0)
+
+  reader.save(request.part(each(10, 11), 1))
+  expect chunks_of(edit reader, room.message(), 8) fails :already_streamed
+
+  reader.save(request.part(10, 2))
+  expect chunks_of(edit reader, room.message(), 8) == [[8, 9, 10, 11, 10, 11, 12, 13]]
+  expect reader.used() == used(2, 1, 1) and fetched() == [8, 9, 10, 11, 12, 13]
+}
+
+test "a part that leaves out the repeated bytes streams" {
+  var reader = Reader.new()
+  request = reader.begin(0, 32)
+  room = joined(reader, request, [(8, 4), (10, 4)])
+  expect chunks_of(edit reader, room.message().part(0, 4), 8) == [[8, 9, 10, 11]]
+}
+
+type DiskFull {}
+
+test "a sink that fails stops the fetching, and all of its payload counts as streamed" {
+  var reader = Reader.new(), buffer = [u8(0); 3]
+  request = reader.begin(0, 32)
+  room = joined(reader, request, [(0, 4), (8, 4)])
+  expect reader.stream_message(room.message(), edit buffer, _ => fail DiskFull {}) fails DiskFull {}
+  expect fetched() == [0, 1, 2] and reader.used() == used(0, 0, 2)
+  expect reader.u8(request, 8) fails :already_streamed
+
+  later = joined(reader, request, [(16, 2), (8, 1)])
+  expect bytes_of(edit reader, later.message()) fails :already_streamed
+  expect chunks_of(edit reader, later.message(), 1) fails :already_streamed
+  expect fetched() == [0, 1, 2] and reader.u8(request, 16) == 16
+}
+
+test "a message with no pieces is read and streamed, until its request ends" {
+  var reader = Reader.new()
+  request = reader.begin(0, 32)
+  empty = joined(reader, request, [])
+  expect empty.message().size() == 0 and bytes_of(edit reader, empty.message()).is_empty()
+  expect chunks_of(edit reader, empty.message(), each(0, 4)).is_empty()
+  expect reader.used() == used(0, 0, 0)
+
+  var second = joined(reader, request, [(0, 4)])
+  next = reader.begin(0, 32)
+  for message in [empty.message(), second.message()] {
+    expect bytes_of(edit reader, message) fails :wrong_request
+    expect chunks_of(edit reader, message, 4) fails :wrong_request
+  }
+
+  expect reader.join([next, request], edit second) fails :wrong_request
+  expect fetched().is_empty()
+}
