@@ -161,6 +161,77 @@ pub fn Reader.message_be64(edit self, record: Message, at: i128) -> u64 fails Er
   bytes.load_be64(0)
 }
 
+// Each of these does what `follow` does, with a message as the link's record, its base, or both.
+
+pub fn Reader.follow_from_message(edit self, record: Message, link: Link, base: View) -> View
+    fails Error uses Memory {
+  _ = @span_of(base)
+  (offset, count) = @link_numbers(record, link)
+  base.part(offset, i128(count) * link.item_size)
+}
+
+pub fn Reader.follow_into_message(edit self, record: View, link: Link, base: Message) -> Message
+    fails Error uses Memory {
+  from base
+
+  pieces = [Piece { at: 0, span: record.span }]
+  window = View { ..record, span: Span { start: 0, end: record.size() } }
+  @follow_between_messages(
+    Message { request: record, pieces, by_place: pieces, window },
+    link,
+    base,
+  )
+}
+
+pub fn Reader.follow_between_messages(
+  edit self,
+  record: Message,
+  link: Link,
+  base: Message,
+) -> Message fails Error uses Memory {
+  from base
+
+  _ = @span_of(base.request)
+  (offset, count) = @link_numbers(record, link)
+  base.part(offset, i128(count) * link.item_size)
+}
+
+// Reads a link's offset and count as one read.
+fn Reader.link_numbers(edit self, record: Message, link: Link) -> (u64, u64) fails Error {
+  _ = @span_of(record.request)
+  offset = record.field_part(link.offset)
+  count = record.field_part(link.count)
+
+  var listed = Places.empty()
+  _ = offset.list_spans(edit listed)
+  _ = count.list_spans(edit listed)
+  @scratch.save_all(listed)
+  (@saved_number(offset, link.offset), @saved_number(count, link.count))
+}
+
+// A field's bytes. A fixed number has none.
+fn Message.field_part(self, field: Field) -> Message fails Error {
+  from self
+
+  Message { ..self, window: View { ..@window, span: @window.field_span(field) } }
+}
+
+// Works out a field's number from its part of a message, which has been saved.
+fn Reader.saved_number(self, part: Message, field: Field) -> u64 {
+  var bytes = [u8(0); 8]
+  @scratch.gather_message(part, 0, edit bytes[..part.size()])
+  match field {
+    :fixed(number) => u64(number)
+    :u8(_) => bytes[0]
+    :le16(_) => bytes.load_le16(0)
+    :le32(_) => bytes.load_le32(0)
+    :le64(_) => bytes.load_le64(0)
+    :be16(_) => bytes.load_be16(0)
+    :be32(_) => bytes.load_be32(0)
+    :be64(_) => bytes.load_be64(0)
+  }
+}
+
 // Does what `stream` does, with a message as one payload. Its chunks fill `buffer` across the
 // pieces. It fails with `:already_streamed` if the message holds the same unsaved byte twice.
 pub fn Reader.stream_message<E>(

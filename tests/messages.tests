@@ -1,6 +1,6 @@
 // Joins pieces into messages, and makes each call on them. A piece is written as (offset, size).
 
-import readonce { Limits, Memory, Message, Reader, Room, View }
+import readonce { Limits, Link, Memory, Message, Reader, Room, View }
 import readonce/simulated { Client }
 import ./numbers { Number }
 
@@ -249,4 +249,54 @@ test "a message with no pieces is read and streamed, until its request ends" {
 
   expect reader.join([next, request], edit second) fails :wrong_request
   expect fetched().is_empty()
+}
+
+const byte_link = Link { offset: :u8(0), count: :u8(1) }
+
+test "a message is a link's record, its base, or both" {
+  var reader = Reader.new()
+  request = reader.begin(0, 32)
+  room = joined(reader, request, [(3, 1), (2, 1), (16, 2), (28, 4)])
+  message = room.message()
+  target = reader.follow_between_messages(message, byte_link, message)
+  expect target.size() == 2 and reader.used() == used(2, 1, 0)
+
+  wide = Link { ..byte_link, item_size: 3 }
+  expect reader.follow_between_messages(message, wide, message) fails :out_of_bounds
+  expect bytes_of(edit reader, target) == [17, 28]
+
+  view = reader.follow_from_message(message, byte_link, request)
+  expect reader.with_bytes(view, bytes => copy bytes) == [3, 4]
+  expect bytes_of(edit reader, reader.follow_into_message(request.rest(2), byte_link, message))
+    == [16, 17, 28]
+  expect Memory.bytes_fetched_again() == 0
+}
+
+test "a link's fields may have any width, even if each of their bytes is a piece" {
+  offset = each(Number.all)
+  count = each(Number.all)
+  Memory.write(0, List.filled(32, u8(0)))
+  Memory.write(30 - 2 * (if offset.is_big_endian { offset.size - 1 } else { 0 }), [5])
+  Memory.write(14 - 2 * (if count.is_big_endian { count.size - 1 } else { 0 }), [3])
+
+  var reader = Reader.new()
+  request = reader.begin(0, 32)
+  room = joined(reader, request, List.filled_by(16, index => (30 - 2 * index, 1)))
+  link = Link { offset: offset.field(0), count: count.field(8), item_size: 2 }
+  expect reader.follow_from_message(room.message(), link, request) == request.part(5, 6)
+  expect reader.used() == used(offset.size + count.size, offset.size + count.size, 0)
+}
+
+test "a link's fields are saved both or neither, and stay saved if it leaves its base" {
+  var reader = Reader.new(Limits { ranges: 1 })
+  request = reader.begin(0, 32)
+  room = joined(reader, request, [(9, 1), (30, 1), (8, 1)])
+  message = room.message()
+  expect reader.follow_between_messages(message, byte_link, message) fails :out_of_scratch(:ranges)
+  expect reader.follow_from_message(message.rest(2), byte_link, request) fails :out_of_bounds
+  expect fetched().is_empty() and reader.used() == used(0, 0, 0)
+
+  touching = Link { offset: :u8(0), count: :u8(2) }
+  expect reader.follow_between_messages(message, touching, message) fails :out_of_bounds
+  expect fetched() == [8, 9] and reader.used() == used(2, 1, 0)
 }

@@ -1,6 +1,7 @@
-// Gives every call that takes a view one that belongs to an earlier request, or to another Reader.
+// Gives every call that takes a view or a message one that belongs to an earlier request, or to
+// another Reader.
 
-import readonce { Limits, Link, Memory, Reader, View }
+import readonce { Limits, Link, Memory, Message, Reader, Room, View }
 import readonce/simulated { Client }
 import ./numbers { Number }
 
@@ -76,4 +77,73 @@ test "no call lets another reader's view lead outside the request" {
   foreign = other.begin(each(7, 9), 8)
   expect each(Call.all).make(edit reader, foreign, request) fails :wrong_request
   expect Memory.fetch never called
+}
+
+type MessageCall =
+  | save
+  | read
+  | stream
+  | stream_into
+  | from_it
+  | from_it_between
+  | into_it
+  | into_it_between
+
+// Makes a call with `message`. A link's other end is the current request, or a message of that.
+fn MessageCall.make(self, edit reader: Reader, message: Message, request: View, current: Message) {
+  var buffer = [u8(0); 8]
+  link = Link { offset: :fixed(0), count: :fixed(0) }
+  match self {
+    :save => reader.save_message(message)
+    :read => reader.read_message(message, edit buffer)
+    :stream => reader.stream_message(message, edit buffer, _ => {})
+    :stream_into => reader.stream_message_into(message, edit buffer)
+    :from_it => _ = reader.follow_from_message(message, link, request)
+    :from_it_between => _ = reader.follow_between_messages(message, link, current)
+    :into_it => _ = reader.follow_into_message(request, link, message)
+    :into_it_between => _ = reader.follow_between_messages(current, link, message)
+  }
+}
+
+test "every call refuses a message of an earlier request, and its parts, even if they're empty" {
+  var reader = Reader.new(), old_room = Room.new(2), room = Room.new(1)
+  earlier = reader.begin(8, 8)
+  reader.join([earlier, earlier][..each(0, 2)], edit old_room)
+  request = reader.begin(8, 8)
+  reader.join([request], edit room)
+  has_ended = each(false, true)
+  if has_ended { expect reader.begin(0, 33) fails :out_of_bounds }
+
+  old_message = if has_ended { room.message() } else { old_room.message() }
+  part = old_message.part(0, each(0, old_message.size()))
+  expect each(MessageCall.all).make(edit reader, part, request, room.message()) fails :wrong_request
+  if part.size() > 0 {
+    expect each(Number.all).read_message(edit reader, part, 0) fails :wrong_request
+  }
+
+  expect Memory.fetch never called and reader.used() == Limits { bytes: 0, ranges: 0, payloads: 0 }
+}
+
+test "a link between a message and an old view is refused" {
+  var reader = Reader.new(), room = Room.new(1)
+  old_view = reader.begin(8, 8).part(0, each(0, 8))
+  request = reader.begin(8, 8)
+  reader.join([request], edit room)
+  link = Link { offset: :u8(0), count: :u8(1) }
+  expect reader.follow_from_message(room.message(), link, old_view) fails :wrong_request
+  expect reader.follow_into_message(old_view, link, room.message()) fails :wrong_request
+  expect Memory.fetch never called
+}
+
+test "a room that's new, or another reader's, can't lead outside the request" {
+  var reader = Reader.new(), other = Reader.new(), wrong = Room.new(1), room = Room.new(1)
+  request = reader.begin(8, 8)
+  reader.join([request], edit room)
+  foreign = other.begin(7, 8)
+  if each(false, true) { other.join([foreign], edit wrong) }
+
+  call = each(MessageCall.all)
+  expect call.make(edit reader, wrong.message(), request, room.message()) fails :wrong_request
+  expect Memory.fetch never called
+  expect call.make(edit reader, room.message(), request, room.message()) succeeds
 }
