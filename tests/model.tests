@@ -9,7 +9,7 @@ import ./numbers { Number }
 type Few = Int where 0 <= it <= 4
 
 // Where a link gets its offset or its count: from a number in the record, or else `at` itself.
-data Source { number: Number?, at: Few }
+pub data Source { number: Number?, at: Few }
 
 // `base` picks a view, as Step.view does.
 data Route { offset: Source, count: Source, item_size: Few, base: Few }
@@ -39,9 +39,9 @@ data Step {
   room: Size? = none,
 }
 
-type SinkFailed {}
+pub data SinkFailed {}
 
-type Outcome =
+pub type Outcome =
   | done
   | bytes(List<u8>)
   | number(u64)
@@ -55,15 +55,15 @@ fn pick<T: Copy>(request: T, kept: [T], choice: Size) -> T {
 }
 
 // Where a view is in the shared memory.
-data Place { start: Int, size: Int, is_old: Bool = false }
+pub data Place { start: Int, size: Int, is_old: Bool = false }
 
-fn Place.part(self, at: Int, size: Int) -> Place {
+pub fn Place.part(self, at: Int, size: Int) -> Place {
   if at < 0 or size < 0 or at + size > @size { fail Error.out_of_bounds }
   Place { ..self, start: @start + at, size }
 }
 
 // The flags say what the current request has done with each byte of the shared memory.
-data Plain {
+pub data Plain {
   limits: Limits,
   request: Place = Place { start: 0, size: 0 },
   kept: List<Place> = [],
@@ -81,7 +81,7 @@ fn run_count(flags: [Bool]) -> Int {
   runs
 }
 
-fn Plain.used(self) -> Limits {
+pub fn Plain.used(self) -> Limits {
   Limits {
     bytes: @saved.count(flag => flag),
     ranges: run_count(@saved),
@@ -89,14 +89,14 @@ fn Plain.used(self) -> Limits {
   }
 }
 
-fn Plain.end_request(edit self) {
+pub fn Plain.end_request(edit self) {
   for edit place in @kept { place.is_old = true }
   @request.is_old = true
   @saved.fill(false)
   @streamed.fill(false)
 }
 
-fn Plain.begin(edit self, request: Place, memory_size: Size) {
+pub fn Plain.begin(edit self, request: Place, memory_size: Size) {
   @end_request()
   @kept.push(request)
   @request = request
@@ -105,13 +105,14 @@ fn Plain.begin(edit self, request: Place, memory_size: Size) {
 }
 
 // Marks all of these places' bytes as saved or as streamed, or else fails and changes nothing.
-fn Plain.mark(edit self, places: [Place], is_stream: Bool) {
+pub fn Plain.mark(edit self, places: [Place], is_stream: Bool) {
   if places.any(place => place.is_old) { fail Error.wrong_request }
 
+  // This looks at the new marks too, so a payload can't hold the same unsaved byte twice.
   var next = copy self
   for place in places {
     for at in place.start..place.start + place.size {
-      if @streamed[at] and not @saved[at] { fail Error.already_streamed }
+      if next.streamed[at] and not @saved[at] { fail Error.already_streamed }
       if is_stream { next.streamed[at] = true } else { next.saved[at] = true }
     }
   }
@@ -123,7 +124,7 @@ fn Plain.mark(edit self, places: [Place], is_stream: Bool) {
   self = next
 }
 
-fn Plain.fetch(edit self, place: Place, seen: [u8]) -> List<u8> {
+pub fn Plain.fetch(edit self, place: Place, seen: [u8]) -> List<u8> {
   @fetched[place.start..][..place.size].fill(true)
   copy seen[place.start..][..place.size]
 }
@@ -148,12 +149,12 @@ fn Plain.value_of(edit self, source: Source, record: Place, seen: [u8]) -> i128 
   number.decode(@fetch(source.place_in(record), seen))
 }
 
-fn in_chunks(bytes: [u8], size: Int) -> List<List<u8>> {
+pub fn in_chunks(bytes: [u8], size: Int) -> List<List<u8>> {
   bytes.chunks(size).map(chunk => copy chunk)
 }
 
 // A destination is filled with this first.
-const unwritten: u8 = 0xee
+pub const unwritten: u8 = 0xee
 
 // `seen` has each byte as it was when the real Reader first fetched it.
 fn Plain.perform(edit self, step: Step, seen: [u8]) -> Outcome {
@@ -206,7 +207,7 @@ fn keep(edit kept: List<View>, view: View) -> Outcome {
   :view_of_size(view.size())
 }
 
-fn Source.field(self) -> Field {
+pub fn Source.field(self) -> Field {
   if @number is some(number) { number.field(@at) } else { :fixed(@at) }
 }
 
@@ -252,7 +253,7 @@ type Pair { reader: Reader, kept: List<View> = [], plain: Plain }
 fn Pair.new(limits: Limits) -> Pair { Pair { reader: Reader.new(limits), plain: Plain { limits } } }
 
 // The request has this many bytes on each side of it, which mustn't be fetched.
-const margin = 5
+pub const margin = 5
 
 // Returns how each step ended.
 fn Pair.compare_request(edit self, size: Size, steps: [Step], seed: Int) -> List<Outcome> {
@@ -318,7 +319,7 @@ test "small requests agree with the plain version" (
   }
 }
 
-fn one_of<T: Copy>(edit rng: random.Rng, choices: [T]) -> T { choices[rng.below(choices.size)] }
+pub fn one_of<T: Copy>(edit rng: random.Rng, choices: [T]) -> T { choices[rng.below(choices.size)] }
 
 // Generated lists are short, so this is what builds up many ranges and then reads across them.
 test "long requests agree with the plain version" {
@@ -341,7 +342,7 @@ test "long requests agree with the plain version" {
   _ = pair.compare_request(400, steps, seed)
 }
 
-fn any_source(edit rng: random.Rng) -> Source {
+pub fn any_source(edit rng: random.Rng) -> Source {
   Source { number: Number.all.get(rng.below(Number.all.size + 1)), at: rng.below(5) }
 }
 
