@@ -1,7 +1,7 @@
-// Times typical requests, bulk payloads, and the orders of reads that cost the most.
+// Times typical requests, bulk payloads, messages, and the orders of reads that cost the most.
 
 import random
-import readonce { Limits, Link, Memory, Reader }
+import readonce { Limits, Link, Memory, Reader, Room, View }
 import extra/timing
 
 // Memory that nobody changes, so that only the Reader is timed.
@@ -93,6 +93,40 @@ fn shuffled(count: Size) -> List<Int> {
   order
 }
 
+const message_size = 1024 * 1024
+
+// A service's room for a message, which its client has cut evenly and put in a random order.
+type Scattered { order: List<Int>, pieces: List<View>, room: Room }
+
+fn Scattered.new(count: Size) -> Scattered {
+  Scattered { order: shuffled(count), pieces: [], room: Room.new(count) }
+}
+
+fn Scattered.join(edit self, edit reader: Reader, at: Int) {
+  request = reader.begin(at, message_size)
+  piece_size = message_size / @order.size
+  @pieces.clear()
+  for index in @order { @pieces.push(request.part(index * piece_size, piece_size)) }
+  reader.join(@pieces, edit @room)
+}
+
+fn Scattered.stream(edit self, edit reader: Reader, at: Int, edit buffer: [u8]) -> Int {
+  @join(edit reader, at)
+  var total = 0
+  reader.stream_message(@room.message(), edit buffer, chunk => total += chunk[0])
+  total
+}
+
+fn copy_message(at: Int, edit buffer: [u8]) -> Int {
+  var total = 0
+  for offset in 0..message_size by request_size {
+    Memory.fetch(at + offset, edit buffer)
+    total += buffer[0]
+  }
+
+  total
+}
+
 fn main() {
   starts = timing.inputs(List.filled_by(16, number => number * request_size))
   once = timing.inputs([0])
@@ -102,8 +136,15 @@ fn main() {
   var reader = Reader.new()
   var full = Reader.new(Limits { bytes: 8 * entry_count, ranges: 1 })
   var large = Reader.new(Limits { bytes: request_size, ranges: request_size })
+  var pages = Scattered.new(256), lines = Scattered.new(4096), crumbs = Scattered.new(65_536)
 
   report = with Memory = Quiet { bytes: requests() } {
+    var joined = Scattered.new(256), joined_reader = Reader.new()
+    joined.join(edit joined_reader, 0)
+    message = joined.room.message()
+    inside = timing.inputs([8])
+    across = timing.inputs([4094])
+
     timing.run((edit bench) => {
       bench.time("8 fields", starts, at => read_fields(edit reader, at, 1))
       bench.time("8 fields, 10 times each", starts, at => read_fields(edit reader, at, 10))
@@ -118,6 +159,12 @@ fn main() {
 
       bench.time("streaming 256 MiB", once, _ => stream_all(edit reader, edit buffer))
       bench.time("copying 256 MiB", once, _ => copy_all(edit buffer))
+      bench.time("copying 1 MiB", once, at => copy_message(at, edit buffer))
+      bench.time("1 MiB in 256 pieces", once, at => pages.stream(edit reader, at, edit buffer))
+      bench.time("in 4,096 pieces", once, at => lines.stream(edit reader, at, edit buffer))
+      bench.time("in 65,536 pieces", once, at => crumbs.stream(edit reader, at, edit buffer))
+      bench.time("a saved field in a piece", inside, at => joined_reader.message_le32(message, at))
+      bench.time("one across two pieces", across, at => joined_reader.message_le32(message, at))
       bench.time(
         "4 KiB, a byte at a time, backward",
         once,

@@ -84,3 +84,39 @@ test "a message may be as large as the largest request, and no larger" with Memo
   // These add up to 2^64.
   expect reader.join(List.filled(256, request), edit room) fails :too_large
 }
+
+test "a message of 2^56 bytes is read across its pieces, and streamed" with Memory = Vast {} {
+  var reader = Reader.new(Limits { payloads: 1 }), room = Room.new(2), buffer = [u8(0); 3]
+  request = reader.begin(0, largest)
+  reader.join([request.rest(2), request.part(0, 2)], edit room)
+  message = room.message()
+  expect reader.message_be32(message, largest - 4) == 0xfeff0001
+  expect reader.save_message(message) fails :out_of_scratch(:bytes)
+  expect reader.stream_message(message, edit buffer, _ => fail Enough {}) fails Enough {}
+  expect buffer == [2, 3, 4] and reader.used() == Limits { bytes: 4, ranges: 2, payloads: 1 }
+}
+
+// Work that grew with the square of the number of pieces would pass a test's time limit here.
+test "many shuffled pieces fit one range and one payload, and each number is quick to find"
+    with Memory = Vast {} {
+  count = 200_000
+  var rng = random.new(1), order = List.filled_by(count, at => at)
+  rng.shuffle(edit order)
+  expected = order.map(at => u8.wrap(at))
+
+  var reader = Reader.new(Limits { bytes: count, ranges: 1, payloads: 1 }), room = Room.new(count)
+  var bytes = List.filled(count, u8(0))
+  request = reader.begin(0, largest)
+  reader.join(order.map(at => request.part(at, 1)), edit room)
+  reader.read_message(room.message(), edit bytes)
+  expect bytes == expected
+  for at in 0..count - 1 {
+    expect reader.message_be16(room.message(), at) == expected.be16(at)
+  }
+
+  bytes.fill(0)
+  reader.join(order.map(at => request.part(largest - count + at, 1)), edit room)
+  reader.stream_message_into(room.message(), edit bytes)
+  expect bytes == order.map(at => u8.wrap(largest - count + at))
+  expect reader.used() == Limits { bytes: count, ranges: 1, payloads: 1 }
+}
