@@ -2,7 +2,6 @@
 
 part of readonce
 
-import sorted
 import ./places { Piece, Places, max_listed }
 import ./ranges { Span, position_limit }
 
@@ -96,7 +95,7 @@ pub fn Reader.join(self, pieces: [View], edit room: Room) fails Error {
 
   edit by_place = room.by_place[..pieces.size]
   by_place.copy_from(room.pieces[..pieces.size])
-  sorted.sort_unstable(edit by_place, (a, b) => a.span.start < b.span.start)
+  places.sort_by_place(edit by_place)
   room.request = @request
   room.count = pieces.size
   room.size = at
