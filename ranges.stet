@@ -1,8 +1,8 @@
 // A set of positions, kept as sorted ranges in a table of fixed size. Ranges that touch are merged.
 
-part proofs/counting
+part proofs/counting, proofs/runs
 
-import ./places { Places }
+import ./places { Places, has_none, splits_at }
 
 // The positions from `start` up to, but not including, `end`.
 pub data Span { start: Size, end: Size } where start <= end
@@ -128,8 +128,24 @@ pub fn RangeSet.has_room_for_both(self, a: Span, b: Span) -> Bool {
 
 // Whether the table has room for all of these places, once they've been merged with its ranges.
 pub fn RangeSet.has_room_for_all(self, places: Places) -> Bool {
+  claim result == (@count_with_all(places.positions()) <= @capacity())
+
   var count = Int(@count), rest = places
-  while rest.next_run() is some(run) { count += 1 - @count_touching(run) }
+  spec var before = places.positions()
+  while rest.next_run() is some(run) {
+    invariant identical(before, rest.positions())
+    invariant count + @count_with_all(rest.positions())
+      == @count + @count_with_all(places.positions())
+    decreases rest.left()
+
+    proof totals_with_run(self, before, run, rest.positions())
+    proof totals_with_none(self, rest.positions())
+    proof totals_with_none(self, places.positions())
+    spec before = rest.positions()
+    count += 1 - @count_touching(run)
+  }
+
+  proof totals_with_none(self, before)
   count <= @ranges.size
 }
 
@@ -166,13 +182,29 @@ pub fn RangeSet.add(edit self, span: Span) {
 // Adds places that the table has room for. A run may only fit once a later one has joined two
 // ranges, so those that don't fit at first are left for a second pass.
 pub fn RangeSet.add_all(edit self, places: Places) {
+  spec all = places.positions()
+
+  proved require @count_with_all(all) <= @capacity()
+  claim @is_union_with_all(old self, all)
+
   var rest = places
   while rest.next_run() is some(run) {
+    invariant @is_on_the_way(old self, all) and is_tail_of(rest.positions(), all)
+    invariant @has_joined_up(all, rest.positions())
+    decreases rest.left()
+
     if @has_room_for(run) { @add(run) }
   }
 
   rest = places
-  while rest.next_run() is some(run) { @add(run) }
+  while rest.next_run() is some(run) {
+    invariant @is_on_the_way(old self, all) and is_tail_of(rest.positions(), all)
+    invariant @has_joined_up(all, SpecSet()) and @has_all_but(all, rest.positions())
+    decreases rest.left()
+
+    proof run_fits(self, old self, all, run)
+    @add(run)
+  }
 }
 
 // Adds a gap that isn't empty, merging it with the ranges that it touches.
@@ -305,6 +337,30 @@ spec fn RangeSet.starts_run_with_both(self, a: Span, b: Span, position: Int) -> 
 
 pub spec fn RangeSet.has_with_both(self, a: Span, b: Span, position: Int) -> Bool {
   @has(position) or a.has(position) or b.has(position)
+}
+
+// And with any positions added.
+
+pub spec fn RangeSet.size_with_all(self, all: SpecSet<Int>) -> Int {
+  opaque
+
+  range_list(0, position_limit).count(position => @has(position) or all.has(position))
+}
+
+pub spec fn RangeSet.count_with_all(self, all: SpecSet<Int>) -> Int {
+  opaque
+
+  range_list(0, position_limit).count(position => @starts_run_with_all(all, position))
+}
+
+spec fn RangeSet.starts_run_with_all(self, all: SpecSet<Int>, position: Int) -> Bool {
+  (@has(position) or all.has(position)) and not (@has(position - 1) or all.has(position - 1))
+}
+
+pub spec fn RangeSet.is_union_with_all(self, earlier: RangeSet, all: SpecSet<Int>) -> Bool {
+  @capacity() == earlier.capacity() and every position: Int {
+    @has(position) == (earlier.has(position) or all.has(position))
+  }
 }
 
 pub spec fn RangeSet.lacking(self, start: Int, end: Int) -> Int {
