@@ -5,7 +5,7 @@
 
 pub module
 
-part messages, proofs/lemmas
+part messages, proofs/layout, proofs/lemmas
 
 import ./ranges { Span }
 import ./scratch { Scratch }
