@@ -3,36 +3,120 @@
 part of scratch
 
 import ./places { Places }
-import ./readonce { Message }
+import ./ranges { is_tail_of }
+import ./readonce { Message, has_fetched_no_byte_twice }
 
 // Fetches those of a message's bytes that aren't saved yet.
 pub fn Scratch.save_message(edit self, message: Message) {
+  spec all = message.positions()
+
+  claim if (old self).refusal_to_save_all(all) is some(error) { fails error } else { succeeds }
+  claim if succeeds { @has_saved_all(old self, all) }
+  claim fetched_once_among(old self, self, all)
+  claim if fails { Memory.fetch never called and identical(self, old self) }
+  claim @keeps_bytes_of(old self) and @has_fetched_all_saved_since(old self)
+
+  proof ranges.totals_with_none(@saved, all)
   if message.size() == 0 { return }
 
   // Most fields lie in one piece, and then there's nothing to put in order.
   first = message.span_at(0)
-  if first.size() == message.size() { _ = @save(first) } else { @save_all(message.places()) }
+  if first.size() == message.size() {
+    proof readonce.span_is_counted(message, 0, first)
+    proof ranges.totals_with_one_span(@saved, all, first)
+    _ = @save(first)
+    return
+  }
+
+  places = message.places()
+  proof same_places_are_judged_alike(self, all, places.positions())
+  @save_all(places)
 }
 
 // Saves places as one read.
 pub fn Scratch.save_all(edit self, places: Places) {
+  spec all = places.positions()
+
+  claim if (old self).refusal_to_save_all(all) is some(error) { fails error } else { succeeds }
+  claim if succeeds { @has_saved_all(old self, all) }
+  claim fetched_once_among(old self, self, all)
+  claim if fails { Memory.fetch never called and identical(self, old self) }
+  claim @keeps_bytes_of(old self) and @has_fetched_all_saved_since(old self)
+  claim before Memory.fetch(at, into) { (old self).is_first_fetch(at, into.size) }
+
   if @count_all_missing(places) > @bytes.size - @saved.size { fail Error.out_of_scratch(:bytes) }
   if not @saved.has_room_for_all(places) { fail Error.out_of_scratch(:ranges) }
 
   // As in `RangeSet.add_all`, a run may only fit once a later one has joined two ranges.
+  spec earlier = self
+  @save_runs(places, proof_only(earlier))
+  @save_runs(places, proof_only(earlier))
+}
+
+// Saves each run that the table has room for now. It's a pass of a read that began at `earlier`.
+fn Scratch.save_runs(edit self, places: Places, earlier: ProofOnly<Scratch>) {
+  spec all = places.positions()
+  spec was_joined_up = (old @saved).has_joined_up(all, SpecSet())
+
+  proved require earlier.refusal_to_save_all(all) is none and @is_saving(earlier, all)
+  claim succeeds and @is_saving(earlier, all) and @saved.has_joined_up(all, SpecSet())
+  claim if was_joined_up { @has_saved_all(earlier, all) }
+  claim fetched_once_among(old self, self, all)
+  claim @keeps_bytes_of(old self) and @has_fetched_all_saved_since(old self)
+  claim before Memory.fetch(at, into) { (old self).is_first_fetch(at, into.size) }
+
   var rest = places
+  spec var before = all
   while rest.next_run() is some(run) {
+    invariant identical(before, rest.positions()) and is_tail_of(before, all)
+    invariant @is_saving(earlier, all) and @saved.has_joined_up(all, before)
+    invariant if was_joined_up {
+      @saved.has_joined_up(all, SpecSet()) and @saved.has_all_but(all, before)
+    }
+
+    invariant fetched_once_among(old self, self, all)
+    invariant @keeps_bytes_of(old self) and @has_fetched_all_saved_since(old self)
+    decreases rest.left()
+
+    proof ranges.run_is_whole(all, before, run, rest.positions())
+    proof run_is_taken(self, earlier, all, run)
+    spec was = @saved
     if @has_range_for(run) { _ = @save(run) }
+    proof ranges.run_joins_up(@saved, was, all, before, run, rest.positions())
+    spec before = rest.positions()
   }
 
-  rest = places
-  while rest.next_run() is some(run) { _ = @save(run) }
+  proof ranges.all_is_joined_up(@saved, all, before)
 }
 
 // Counts the places that would have to be fetched, and fails if one has been already.
 fn Scratch.count_all_missing(self, places: Places) -> Size {
+  spec all = places.positions()
+
+  claim if @has_lost_any_of(all) {
+    fails Error.already_streamed
+  } else {
+    succeeds and @saved.size + result == @saved.size_with_all(all)
+  }
+
   var missing = 0, rest = places
-  while rest.next_run() is some(run) { missing += @count_missing(run) }
+  spec var before = all
+  while rest.next_run() is some(run) {
+    invariant identical(before, rest.positions())
+    invariant missing >= 0 and missing + @saved.size_with_all(before) == @saved.size_with_all(all)
+    invariant @has_lost_any_of(before) == @has_lost_any_of(all)
+    decreases rest.left()
+
+    proof ranges.totals_with_run(@saved, before, run, rest.positions())
+    proof ranges.size_with_span(@saved, run)
+    proof ranges.totals_with_none(@saved, rest.positions())
+    proof ranges.totals_with_none(@saved, all)
+    spec before = rest.positions()
+    missing += @count_missing(run)
+  }
+
+  proof ranges.totals_with_none(@saved, before)
+  proof ranges.totals_with_none(@saved, all)
   missing
 }
 
@@ -45,20 +129,48 @@ pub fn Scratch.stream_message<E>(
 ) {
   require buffer.size > 0 or message.size() == 0
 
+  claim if (old self).refusal_to_stream_message(message) is some(error) {
+    fails Error(error)
+  } else {
+    not (fails Error) and @has_streamed_all(old self, message.positions())
+  }
+
+  claim fetched_once_among(old self, self, message.positions()) except [sink]
+  claim if fails Error { Memory.fetch never called and identical(self, old self) } except [sink]
+  claim if fails Error(_) { buffer == old buffer }
+  claim buffer.size == (old buffer).size
+    and every index in message.size()..buffer.size { buffer[index] == (old buffer)[index] }
+
+  claim if succeeds and message.size() <= buffer.size {
+    @is_source_of_message(message, 0, buffer[..message.size()])
+  }
+
   // This comes before the first fetch, since `sink` may fail at any chunk.
-  @mark_streamed(message.places())
+  @mark_streamed(message)
 
   var done = 0
   while done < message.size() {
+    invariant 0 <= done <= message.size()
+    invariant @fetched_between(message, 0, done) and has_fetched_no_byte_twice()
+
     size = min(buffer.size, message.size() - done)
+    proof readonce.counts_grow(message, done, done + size)
     @gather_message(message, done, edit buffer[..size])
     sink(buffer[..size])
     done += size
   }
 }
 
-// Takes places as one payload.
-fn Scratch.mark_streamed(edit self, places: Places) {
+// Takes a message as one payload.
+fn Scratch.mark_streamed(edit self, message: Message) {
+  claim if (old self).refusal_to_stream_message(message) is some(error) {
+    fails error and identical(self, old self)
+  } else {
+    succeeds and @has_streamed_all(old self, message.positions())
+  }
+
+  places = message.places()
+  proof same_places_are_judged_alike(self, message.positions(), places.positions())
   _ = @count_all_missing(places)  // This fails if one of them is gone.
   if @repeats_unsaved(places) { fail Error.already_streamed }
   if not @streamed.has_room_for_all(places) { fail Error.out_of_scratch(:payloads) }
@@ -67,11 +179,28 @@ fn Scratch.mark_streamed(edit self, places: Places) {
 
 // Whether two of the spans share a byte that isn't saved, which streaming would fetch twice.
 fn Scratch.repeats_unsaved(self, places: Places) -> Bool {
+  claim result == any position: Size { places.times(position) > 1 and not @saved.has(position) }
+
   var reach = 0, rest = places
   while rest.next_span() is some(span) {
+    // Wherever a span is still to come, the earlier ones have just the positions below `reach`.
+    invariant every position: Int {
+      rest.times(position) <= places.times(position)
+        and (rest.times(position) == 0
+          or (rest.times(position) < places.times(position)) == (position < reach))
+    }
+
+    invariant every position: Int {
+      @saved.has(position) or places.times(position) <= rest.times(position) + 1
+    }
+
+    decreases rest.left()
+
     if span.start < reach {
       shared = Span { ..span, end: min(span.end, reach) }
-      if not @saved.first_gap(shared).span.is_empty() { return true }
+      gap = @saved.first_gap(shared).span
+      prove gap.is_empty() or (places.times(gap.start) > 1 and not @saved.has(gap.start))
+      if not gap.is_empty() { return true }
     }
 
     reach = max(reach, span.end)
@@ -84,12 +213,114 @@ fn Scratch.repeats_unsaved(self, places: Places) -> Bool {
 // copy.
 pub fn Scratch.gather_message(self, message: Message, at: Size, edit out: [u8]) {
   require at + out.size <= message.size()
+  claim @is_source_of_message(message, at, out)
+  claim @fetched_between(message, at, at + out.size)
+  claim if not @is_repeated_in(message) { has_fetched_no_byte_twice() }
 
   var done = 0
   while done < out.size {
+    invariant 0 <= done <= out.size
+    invariant @is_source_of_message(message, at, out[..done])
+    invariant @fetched_between(message, at, at + done)
+    invariant if not @is_repeated_in(message) { has_fetched_no_byte_twice() }
+
     piece = message.span_at(at + done)
     span = Span { ..piece, end: min(piece.end, piece.start + (out.size - done)) }
+    proof readonce.span_is_counted(message, at + done, span)
+    proof readonce.counts_grow(message, at, at + done)
+    proof readonce.counts_grow(message, at + done, at + done + span.size())
     @gather(span, edit out[done..done + span.size()])
     done += span.size()
   }
+}
+
+// The claims above are written in terms of these definitions, which are never compiled.
+
+// Why some positions can't be saved as one read, if they can't.
+pub spec fn Scratch.refusal_to_save_all(self, all: SpecSet<Int>) -> Error? {
+  if @has_lost_any_of(all) { return :already_streamed }
+  if @saved.size_with_all(all) > @bytes.size { return :out_of_scratch(:bytes) }
+  if @saved.count_with_all(all) > @saved.capacity() { return :out_of_scratch(:ranges) }
+  none
+}
+
+pub spec fn Scratch.refusal_to_stream_message(self, message: Message) -> Error? {
+  all = message.positions()
+  if @has_lost_any_of(all) or @is_repeated_in(message) { return :already_streamed }
+  if @streamed.count_with_all(all) > @streamed.capacity() { return :out_of_scratch(:payloads) }
+  none
+}
+
+spec fn Scratch.has_lost_any_of(self, all: SpecSet<Int>) -> Bool {
+  any position: Size { all.has(position) and @is_gone(position) }
+}
+
+// Whether a message holds the same unsaved byte twice.
+spec fn Scratch.is_repeated_in(self, message: Message) -> Bool {
+  any position: Size { message.times(position) > 1 and not @saved.has(position) }
+}
+
+// These positions have been marked as saved, and nothing else has been marked.
+pub spec fn Scratch.has_saved_all(self, earlier: Scratch, all: SpecSet<Int>) -> Bool {
+  @saved.is_union_with_all(earlier.saved, all)
+    and @bytes.size == earlier.bytes.size
+    and @has_same_payloads_as(earlier)
+}
+
+// The same, for only some of them so far.
+spec fn Scratch.is_saving(self, earlier: Scratch, all: SpecSet<Int>) -> Bool {
+  @saved.is_on_the_way(earlier.saved, all)
+    and @bytes.size == earlier.bytes.size
+    and @has_same_payloads_as(earlier)
+}
+
+pub spec fn Scratch.has_streamed_all(self, earlier: Scratch, all: SpecSet<Int>) -> Bool {
+  @streamed.is_union_with_all(earlier.streamed, all)
+    and identical(@saved, earlier.saved)
+    and identical(@bytes, earlier.bytes)
+}
+
+// Whether each of these bytes, which begin at offset `at` of a message, is the one that's saved at
+// its place, or else is what a fetch got from there.
+pub spec fn Scratch.is_source_of_message(self, message: Message, at: Int, bytes: [u8]) -> Bool {
+  every offset in 0..bytes.size {
+    position = message.position_of(at + offset)
+    if @is_saved(position) {
+      @holds(position, bytes[offset])
+    } else {
+      was_fetched(position, bytes[offset])
+    }
+  }
+}
+
+// Each byte that was fetched isn't saved, and is in the message between these two offsets.
+spec fn Scratch.fetched_between(self, message: Message, start: Int, end: Int) -> Bool {
+  fetched_only(message.positions())
+    and every Memory.fetch(at, into) returned _ {
+      every position in at..at + into.size {
+        not @saved.has(position)
+          and message.times_below(start, position) < message.times_below(end, position)
+      }
+    }
+}
+
+// Each fetch was of these positions alone, and even an empty one would have been beside them.
+pub spec fn fetched_only(all: SpecSet<Int>) -> Bool {
+  every Memory.fetch(at, into) returned _ {
+    (all.has(at) or all.has(at - 1)) and every position in at..at + into.size { all.has(position) }
+  }
+}
+
+// What `fetched_once` says, for positions that are fetched in any order.
+pub spec fn fetched_once_among(earlier: Scratch, now: Scratch, all: SpecSet<Int>) -> Bool {
+  fetched_only(all)
+    and has_fetched_no_byte_twice()
+    and every Memory.fetch(at, into) returned _ {
+      every position in at..at + into.size {
+        not earlier.has_used(position) and now.has_used(position)
+      }
+    }
+    and every position: Int {
+      if earlier.has_used(position) { now.has_used(position) }
+    }
 }

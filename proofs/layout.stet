@@ -85,3 +85,11 @@ proof fn other_pieces_have_the_rest(message: Message, at: Int) {
     places.same_pieces_have_same_places(message.by_place, message.pieces, rest, position)
   }
 }
+
+internal proof fn counts_grow(message: Message, start: Int, end: Int) {
+  require 0 <= start <= end <= message.size()
+  claim every position: Int {
+    message.times_below(start, position) <= message.times_below(end, position)
+      and message.times_below(end, position) <= message.times(position)
+  }
+}

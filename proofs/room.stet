@@ -43,3 +43,25 @@ pub proof fn other_fits_next(now: Scratch, earlier: Scratch, saved: Span, other:
   require earlier.refusal_to_save_both(saved, other) is none
   claim now.refusal_to_save(other) is none
 }
+
+pub proof fn same_places_are_judged_alike(scratch: Scratch, a: SpecSet<Int>, b: SpecSet<Int>) {
+  require every position: Int { a.has(position) == b.has(position) }
+  claim scratch.refusal_to_save_all(a) == scratch.refusal_to_save_all(b)
+  claim scratch.streamed.count_with_all(a) == scratch.streamed.count_with_all(b)
+
+  ranges.totals_with_same(scratch.saved, a, b)
+  ranges.totals_with_same(scratch.streamed, a, b)
+}
+
+// If all of a read's runs fit together, one of them can only be short of a range, and only until
+// the others have joined up the ranges that they touch.
+proof fn run_is_taken(now: Scratch, earlier: Scratch, all: SpecSet<Int>, run: Span) {
+  require earlier.refusal_to_save_all(all) is none, now.is_saving(earlier, all)
+  require run.start < run.end, not all.has(run.start - 1)
+  require every position in run.start..run.end { all.has(position) }
+  claim if now.saved.has_slot_for(run) or now.saved.has_joined_up(all, SpecSet()) {
+    now.refusal_to_save(run) is none and now.saved.has_slot_for(run)
+  }
+
+  ranges.run_fits(now.saved, earlier.saved, all, run)
+}

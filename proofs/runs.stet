@@ -11,6 +11,8 @@ pub spec fn RangeSet.is_on_the_way(self, earlier: RangeSet, all: SpecSet<Int>) -
 
 // Whether `rest` is a part of `all` that doesn't start in the middle of a run.
 pub spec fn is_tail_of(rest: SpecSet<Int>, all: SpecSet<Int>) -> Bool {
+  opaque
+
   every position: Int {
     if rest.has(position) {
       all.has(position) and (rest.has(position - 1) or not all.has(position - 1))
@@ -27,6 +29,8 @@ pub spec fn RangeSet.has_all_but(self, all: SpecSet<Int>, rest: SpecSet<Int>) ->
 // Whether only `rest` can still join one of this set's ranges to what's below it. Once nothing can,
 // each range is one that the set will end with, so the table can't overflow on the way.
 pub spec fn RangeSet.has_joined_up(self, all: SpecSet<Int>, rest: SpecSet<Int>) -> Bool {
+  opaque
+
   every position: Int {
     if all.has(position) and @has(position + 1) { @has(position) or rest.has(position) }
   }
@@ -99,4 +103,31 @@ pub proof fn run_fits(now: RangeSet, earlier: RangeSet, all: SpecSet<Int>, run: 
       if now.starts_run_with(run, position) { earlier.starts_run_with_all(all, position) }
     }
   }
+}
+
+pub proof fn run_is_whole(all: SpecSet<Int>, before: SpecSet<Int>, run: Span, rest: SpecSet<Int>) {
+  require is_tail_of(before, all), splits_at(before, run, rest)
+  claim is_tail_of(rest, all) and not all.has(run.start - 1)
+  claim every position in run.start..run.end { all.has(position) }
+  claim all.has(run.start) and all.has(run.end - 1)
+}
+
+// A run is either added, or touches no range and so can't join one.
+pub proof fn run_joins_up(
+  now: RangeSet,
+  was: RangeSet,
+  all: SpecSet<Int>,
+  before: SpecSet<Int>,
+  run: Span,
+  rest: SpecSet<Int>,
+) {
+  require splits_at(before, run, rest), not all.has(run.start - 1), was.has_joined_up(all, before)
+  require now.is_union_of(was, run) or (identical(now, was) and not was.touches(run))
+  claim now.has_joined_up(all, rest)
+  claim if was.has_joined_up(all, SpecSet()) { now.has_joined_up(all, SpecSet()) }
+}
+
+pub proof fn all_is_joined_up(set: RangeSet, all: SpecSet<Int>, rest: SpecSet<Int>) {
+  require has_none(rest), set.has_joined_up(all, rest)
+  claim set.has_joined_up(all, SpecSet())
 }
