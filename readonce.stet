@@ -325,20 +325,8 @@ pub inline fn Reader.follow(edit self, record: View, link: Link, base: View) -> 
     }
   }
 
-  _ = @span_of(record)
   _ = @span_of(base)
-  offset_span = record.field_span(link.offset)
-  count_span = record.field_span(link.count)
-  @scratch.check_both(offset_span, count_span)
-  proof one_field_fits_first(self, record, link, offset_span)
-
-  (offset, count) = if @scratch.has_range_for(offset_span) {
-    @fields_in_turn(record, link.offset, link.count)
-  } else {
-    // The offset only fits once the count has joined it to a range, or joined two others.
-    numbers = @fields_in_turn(record, link.count, link.offset)
-    (numbers.1, numbers.0)
-  }
+  (offset, count) = @link_fields(record, link)
 
   prove every checked: u64 {
     if @holds_field(record, link.offset, checked) { checked == offset }
@@ -353,6 +341,39 @@ pub inline fn Reader.follow(edit self, record: View, link: Link, base: View) -> 
   }
 
   base.part(offset, i128(count) * link.item_size)
+}
+
+// Reads a link's offset and count as one read.
+inline fn Reader.link_fields(edit self, record: View, link: Link) -> (u64, u64) fails Error {
+  claim if (old self).refusal_to_follow(record, link, record) is some(error) {
+    fails error and @is_untouched_since(old self)
+  } else {
+    succeeds
+  }
+
+  claim if succeeds {
+    @holds_field(record, link.offset, result.0) and @holds_field(record, link.count, result.1)
+  }
+
+  claim @keeps_bytes_of(old self) and @fetched_once_since(old self)
+  claim @has_fetched_all_saved_since(old self)
+  claim @has_limits_of(old self) and @has_same_payloads_as(old self)
+  claim every Memory.fetch(start, into) returned _ {
+    record.field_has(link.offset, start, into.size)
+      or record.field_has(link.count, start, into.size)
+  }
+
+  _ = @span_of(record)
+  offset_span = record.field_span(link.offset)
+  count_span = record.field_span(link.count)
+  @scratch.check_both(offset_span, count_span)
+  proof one_field_fits_first(self, record, link, offset_span)
+
+  if @scratch.has_range_for(offset_span) { return @fields_in_turn(record, link.offset, link.count) }
+
+  // The offset only fits once the count has joined it to a range, or joined two others.
+  numbers = @fields_in_turn(record, link.count, link.offset)
+  (numbers.1, numbers.0)
 }
 
 // Where a field of this record is. A fixed number has no bytes.

@@ -93,3 +93,24 @@ internal proof fn counts_grow(message: Message, start: Int, end: Int) {
       and message.times_below(end, position) <= message.times(position)
   }
 }
+
+proof fn byte_is_in_request(message: Message, at: Int) {
+  require 0 <= at < message.size()
+  claim message.request.span.has(message.position_of(at))
+
+  offset = message.window.span.start + at
+  index = message.pieces.partition_point(piece => piece.at <= offset) - 1
+  offset_is_in_piece(message.pieces, index, offset)
+}
+
+// A message's positions are those of its bytes, which are all in its request.
+proof fn message_is_in_request(message: Message) {
+  claim every at in 0..message.size() { message.positions().has(message.position_of(at)) }
+  claim every position: Int {
+    if message.positions().has(position) { message.request.span.has(position) }
+  }
+
+  prove every at in 0..message.size() { message.request.span.has(message.position_of(at)) } by {
+    byte_is_in_request(message, at)
+  }
+}
