@@ -61,7 +61,9 @@ inline fn Scratch.save(edit self, span: Span) -> Size {
   claim if succeeds { @holds_in_a_row(span, result) }
 
   // This is judged as each fetch starts, so a caller that saves many spans can rely on it midway.
-  claim before Memory.fetch(at, into) { (old self).is_first_fetch(at, into.size) }
+  claim before Memory.fetch(at, into) {
+    span.start <= at and at + into.size <= span.end and (old self).is_first_fetch(at, into.size)
+  }
 
   proof ranges.size_with_span(@saved, span)
   proof ranges.count_with_span(@saved, span)
@@ -437,10 +439,13 @@ pub spec fn Scratch.has_limits_of(self, earlier: Scratch) -> Bool {
 
 // None of these bytes had been used, and none has been fetched since.
 pub spec fn Scratch.is_first_fetch(self, at: Int, size: Int) -> Bool {
-  (every position in at..at + size { not @has_used(position) })
-    and every Memory.fetch(earlier, bytes) returned _ {
-      every position in at..at + size { not (earlier <= position < earlier + bytes.size) }
-    }
+  has_not_fetched(at, size) and every position in at..at + size { not @has_used(position) }
+}
+
+spec fn has_not_fetched(at: Int, size: Int) -> Bool {
+  every Memory.fetch(earlier, bytes) returned _ {
+    every position in at..at + size { not (earlier <= position < earlier + bytes.size) }
+  }
 }
 
 // Each fetch so far lies inside the span, and above all of the earlier ones.
