@@ -13,7 +13,7 @@ cd "$work/service"
 stet add "$package" local/readonce > /dev/null
 
 cat > src/main.stet <<'END'
-import local/readonce { Link, Memory, Reader, View }
+import local/readonce { Link, Memory, Message, Reader, Room, View }
 
 type Zeros {}
 
@@ -47,6 +47,37 @@ fn handle(edit reader: Reader, request: View, operation: Int) {
   }
 }
 
+fn handle_message(edit reader: Reader, request: View, message: Message, operation: Int) {
+  claim never panics
+  claim reader.fetched_once_since(old reader)
+  claim reader.keeps_bytes_of(old reader) and reader.has_fetched_all_saved_since(old reader)
+
+  var buffer = [u8(0); 16]
+  match operation {
+    0 => _ = reader.message_u8(message, 0)
+    1 => _ = reader.message_le16(message, 0)
+    2 => _ = reader.message_le32(message, 0)
+    3 => _ = reader.message_le64(message, 0)
+    4 => _ = reader.message_be16(message, 0)
+    5 => _ = reader.message_be32(message, 0)
+    6 => _ = reader.message_be64(message, 0)
+    7 => _ = reader.follow_from_message(message, link, request)
+    8 => _ = reader.follow_into_message(request, link, message)
+    9 => _ = reader.follow_between_messages(message, link, message)
+    10 => reader.read_message(message.rest(1), edit buffer)
+    11 => reader.stream_message(message, edit buffer, chunk => _ = message.part(1, chunk.size))
+    12 => reader.stream_message_into(message, edit buffer)
+    else => reader.save_message(message)
+  }
+}
+
+fn join_twice(reader: Reader, piece: View, edit room: Room) {
+  claim never panics
+  claim if succeeds { room.message().size() == 2 * piece.size() }
+
+  reader.join([piece, piece], edit room)
+}
+
 fn checked_name(edit reader: Reader, request: View) -> View? {
   claim if succeeds and result is some(name) { name.size() <= 4 and request.contains(name) }
 
@@ -55,10 +86,15 @@ fn checked_name(edit reader: Reader, request: View) -> View? {
 }
 
 fn main() {
-  var reader = Reader.new()
+  var reader = Reader.new(), room = Room.new(2)
   with Memory = Zeros {} {
     for operation in 0..12 { handle(edit reader, reader.begin(0, 8), operation) }
     _ = checked_name(edit reader, reader.begin(0, 32))
+    for operation in 0..14 {
+      request = reader.begin(0, 8)
+      join_twice(reader, request, edit room)
+      handle_message(edit reader, request, room.message(), operation)
+    }
   }
 }
 END
