@@ -144,26 +144,38 @@ pub fn Reader.join(self, pieces: [View], edit room: Room) fails Error {
   size = pieces.sum(piece => i128(piece.size()))
   if size > position_limit or pieces.size > room.pieces.size { fail :too_large }
 
-  var at = 0
-  for index, piece in pieces {
-    invariant at == pieces[..index].sum(other => other.size())
-    invariant is_end_to_end(room.pieces[..index]) and end_of(room.pieces[..index]) == at
-    invariant every done in 0..index {
-      room.pieces[done].span == pieces[done].span
-        and room.pieces[done].at == pieces[..done].sum(other => other.size())
-    }
-
-    room.pieces[index] = Piece { at, span: piece.span }
-    at += piece.size()
-  }
-
+  lay_out(pieces, edit room.pieces[..pieces.size])
   edit by_place = room.by_place[..pieces.size]
   by_place.copy_from(room.pieces[..pieces.size])
   places.sort_by_place(edit by_place)
   room.request = @request
   room.count = pieces.size
-  room.size = at
+  room.size = Int(size)
   proof pieces_have_their_bytes(room.message())
+}
+
+// Gives each view the offset where the earlier ones end.
+fn lay_out(views: [View], edit pieces: [Piece]) {
+  require pieces.size == views.size
+  proved require views.sum(view => view.size()) <= position_limit
+  claim never panics
+  claim is_end_to_end(pieces) and end_of(pieces) == views.sum(view => view.size())
+  claim every index, piece in pieces {
+    piece.span == views[index].span and piece.at == views[..index].sum(view => view.size())
+  }
+
+  var at = 0
+  for index, view in views {
+    invariant at == views[..index].sum(other => other.size())
+    invariant is_end_to_end(pieces[..index]) and end_of(pieces[..index]) == at
+    invariant every done in 0..index {
+      pieces[done].span == views[done].span
+        and pieces[done].at == views[..done].sum(other => other.size())
+    }
+
+    pieces[index] = Piece { at, span: view.span }
+    at += view.size()
+  }
 }
 
 // Saves all of a message's bytes now, as one read.
