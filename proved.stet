@@ -283,7 +283,7 @@ pub fn read_two_messages(
 }
 
 // A sink gets all of a message, in order, unless it fails. Each chunk but the last fills the
-// buffer.
+// buffer. If the message is refused, the sink gets none of it.
 pub fn stream_message_bytes(
   edit reader: Reader,
   payload: Message,
@@ -292,6 +292,7 @@ pub fn stream_message_bytes(
 ) -> Int {
   proved require buffer.size > 0
   claim if succeeds { result == payload.size() }
+  claim if fails Error(_) { receive never called }
   claim before receive(offset, chunk, _) {
     chunk.size > 0 and chunk.size == min((old buffer).size, payload.size() - offset)
   }

@@ -300,3 +300,25 @@ test "a link's fields are saved both or neither, and stay saved if it leaves its
   expect reader.follow_between_messages(message, touching, message) fails :out_of_bounds
   expect fetched() == [8, 9] and reader.used() == used(2, 1, 0)
 }
+
+test "a message from a table of 20 links is delivered whole, or not at all" {
+  links = List.filled_by(20, index => [u8(80 - 2 * index), 1].list()).flatten()
+  var client = Client(links + List.filled_by(60, at => u8(40 + at)), :inverts)
+  has_room = each(false, true)
+  var reader = Reader.new(if has_room { Limits { payloads: 18 } } else { Limits {} })
+  var room = Room.new(20), buffer = [u8(0); 4], delivered = List<u8>()
+  with Memory = edit client {
+    request = reader.begin(0, 100)
+    pieces = List.filled_by(20, index => reader.follow(request.rest(2 * index), byte_link, request))
+    reader.join(pieces, edit room)
+    expect reader.message_be16(room.message(), 0) == 0x504e
+
+    payload = room.message().rest(2)
+    reader.stream_message(payload, edit buffer, chunk => delivered.extend(chunk)) catch e {
+      expect not has_room and e == :out_of_scratch(:payloads)
+    }
+  }
+
+  expect delivered == List.filled_by(if has_room { 18 } else { 0 }, index => u8(76 - 2 * index))
+  expect client.bytes_fetched() == 42 + delivered.size and client.bytes_fetched_again() == 0
+}
