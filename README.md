@@ -55,13 +55,71 @@ A call that's refused fetches nothing and changes nothing, with two exceptions:
 - `begin` ends the last request even if it's refused. Until one succeeds, no request is open, so every view is refused and `used` gives zeros.
 - A link that leads outside its base fails with `:out_of_bounds` after its fields have been read. They stay saved, since they can't be fetched again.
 
+## Messages in several pieces
+A client may send a message as a list of buffers, and cut it anywhere, even inside a number. Join their views into one `Message`, whose bytes are the pieces' bytes, end to end. Pieces may be empty, lie in any order, touch, overlap or repeat.
+
+```stet
+import local/readonce { Link, Memory, Reader, Room }
+import local/readonce/simulated { Client }
+
+// A request starts with its number of pieces, and then each one's offset and size, a byte each.
+const piece_link = Link { offset: :u8(0), count: :u8(1) }
+const max_pieces = 16
+
+data TooManyPieces {}
+
+fn serve(edit reader: Reader, edit room: Room, at: Int, size: Int) {
+  request = reader.begin(at, size)
+  count = Int(reader.u8(request, 0))
+  if count > max_pieces { fail TooManyPieces {} }
+
+  var pieces = [request; max_pieces]
+  for index in 0..count {
+    pieces[index] = reader.follow(request.part(1 + 2 * index, 2), piece_link, request)
+  }
+
+  reader.join(pieces[..count], edit room)
+  message = room.message()
+
+  // The message's header is its kind, in two bytes, and the rest is its payload.
+  Console.print("kind {reader.message_be16(message, 0)}")
+  var buffer = [u8(0); 4096]
+  reader.stream_message(message.rest(2), edit buffer, chunk => Console.print(chunk.utf8_lossy()))
+}
+
+fn main() {
+  var reader = Reader.new(), room = Room.new(max_pieces)
+
+  // The header is cut in two, and the pieces lie in the opposite order.
+  sent = concat([[u8(3), 15, 1, 10, 5, 7, 3], "ter", [u8(2)], "scat", [u8(1)]])
+  with Memory = Client(sent, :inverts) {
+    serve(edit reader, edit room, 0, sent.size)  // Prints "kind 258", and then "scatter".
+  }
+}
+```
+
+| Call | What it does |
+|-|-|
+| `Room.new(capacity)` | Allocates room for that many pieces, at 48 bytes each. It holds one message at a time. |
+| `reader.join(pieces, edit room)` | Joins views of the open request, and fetches nothing. It fails with `:too_large` if there are more than the room holds, or they add up to more than 2^56 bytes. |
+| `room.message()` | Returns the message. That borrows the room, so the compiler won't let you reuse a room whose message you still need. |
+| `message.size()`, `message.part(at, size)`, `message.rest(at)` | Measures or narrows a message. Offsets count from its start. |
+| `reader.message_u8(record, at)`, `message_le16` and so on | Reads a number, which may cross from piece to piece. |
+| `reader.follow_from_message`, `follow_into_message`, `follow_between_messages` | Follows a link whose record is a message, whose base is, or both. The result is a part of the base. |
+| `reader.save_message(message)` | Saves all of a message now. |
+| `reader.read_message(message, edit destination)` | Saves it, and copies it to the start of `destination`. |
+| `reader.stream_message(payload, edit buffer, sink)` | Passes it to `sink`, in chunks that fill the buffer across the pieces. |
+| `reader.stream_message_into(payload, edit destination)` | Copies it straight to where it's going, without saving it. |
+
+Each call is one read or one payload, and is taken or refused whole. The limits count places in the shared memory once all of the call is done, so a byte in two pieces counts once, and pieces that touch there count as one range or payload. Pieces that lie apart each need one, so **set `Limits.payloads` for as many as you accept.** A payload that holds the same unsaved byte twice fails with `:already_streamed`, and streams once that byte is saved. A message ends with its request.
+
 ## Providing the memory
 Implement the `Memory` port, whose `size()` says how much is shared and whose `fetch(at, edit into)` copies bytes out. Keep the same provider for a whole request, and don't fetch from it yourself. hosts/race.c provides it from C, over `mmap`. To try your own service, use `simulated.Client`, which changes its bytes between reads and counts the fetches of each.
 
 demo/ is an upload service, beside a careless one that the client fools. Build it with `stet build demo/main.stet -o tmp/demo`.
 
 ## What's proved
-These hold for any bytes that the client supplies, and any series of calls, including calls that fail. The laws about whole requests are in proved.stet, and each call's own claims are in readonce.stet.
+These hold for any bytes that the client supplies, and any series of calls, including calls that fail. The laws about whole requests are in proved.stet, and each call's own claims are in readonce.stet and messages.stet.
 - **Once.** No byte is fetched twice in a request, and none is fetched from outside it.
 - **Stable.** Each byte that you read was fetched from its place during this request, and keeps that value until the next one. So two reads agree about the bytes that they share, and no request sees another's.
 - **Streams.** `stream` passes on its whole payload in order, unless the sink fails, and `stream_into` copies all of it and writes nothing past it. Each byte is the saved one if there is one, and otherwise is just what was fetched.
@@ -72,19 +130,29 @@ These hold for any bytes that the client supplies, and any series of calls, incl
 - **Clean failure.** A call that the Reader refuses has fetched nothing and changed neither the Reader nor your buffer, except that `begin` has ended the last request, and a link that leads outside its base has had both of its fields saved. A call that runs out of scratch space is never an exception.
 - **No crash.** Narrowing a view never panics. Beginning a request, reading it and streaming it never panic, hang or allocate.
 
+For messages, these are proved too. **Once**, **Stable**, **Old views** and **Clean failure** hold for any mix of calls on views and messages, however the pieces overlap, and even for a message that's empty.
+- **End to end.** A message is its pieces' bytes, in the order given, and `part` and `rest` succeed exactly when they stay inside it. Joining fetches nothing, leaves the Reader alone, and is refused exactly as described above, with its room unchanged.
+- **The same bytes.** A number, or what `read_message` copies, is the bytes that are saved at its places, so it agrees with every other read of them. `read_message` and `stream_message_into` write nothing past the message's size.
+- **Streams.** `stream_message` passes on its whole payload in order, unless the sink fails, and each chunk but the last fills the buffer. All of the payload counts as streamed either way. Each byte that's streamed is the saved one if there is one, and otherwise is just what was fetched.
+- **Links.** A link's fields are saved both or neither. Its result is the part of its base that the saved values point to, and once they're saved it only fails if that's outside the base.
+- **Only what you ask for.** A call fetches only bytes of the message, the number or the link's two fields that it's given, and none from between the pieces.
+- **Whole or not at all.** A call is refused exactly when it's out of bounds, has the wrong request's message, doesn't fit its destination, needs a byte that was streamed or would stream one twice, or would pass a limit once all of it is done. Its failure is the first of those that applies, except that a link's request is checked before its bounds.
+- **No crash.** Joining, narrowing, reading and streaming a message never panic, hang or allocate.
+
 The proofs stop here:
 - Your provider and your closures are your own. They may panic, hang or allocate, and mustn't fetch from `Memory` themselves. Calls that take a closure are proved for the closures in this package, which include a sink that fails. If your closure fails with one of the package's errors, as `view.part` can, that isn't a refusal, and its bytes have been fetched.
-- `stream` panics if its buffer is empty and its payload isn't, which is checked at run time. `Reader.new` may run out of memory.
-- Each Reader keeps these rules by itself. Another Reader's view may be taken for one of its own, though it can't lead outside the request. So keep one Reader for all of a client's requests, since a new one may accept an old view.
+- `stream` and `stream_message` panic if their buffer is empty and their payload isn't, which is checked at run time. `Reader.new` and `Room.new` may run out of memory.
+- Each Reader keeps these rules by itself. Another Reader's view or message may be taken for one of its own, though it can't lead outside the request. So keep one Reader for all of a client's requests, since a new one may accept an old view.
 
 Your own claims can build on the package's, as those in slow/importer.sh do. `must not panic` rejects calls of the Reader, because some run-time checks stay in its code. Put `claim never panics` on your function instead.
 
 ## What's only tested
-- `stream`'s chunks fill its buffer, and it fetches nothing more once its sink has failed.
+- `stream`'s chunks fill its buffer. Neither it nor `stream_message` fetches any more once its sink has failed.
+- A new Room's message is refused, and a call's time grows with its pieces as described below.
 - `with_bytes` passes on its closure's failure, and keeps the bytes saved.
 - The failures' messages, the simulated client and the demo.
 
-tests/model.tests also compares every call with a plain version, under a client that scrambles its memory. test/hosts.sh races the demo's service against another process, on real shared memory. test/importer.sh and slow/importer.sh add the package to a new project, and prove a service's claims there.
+tests/model.tests and tests/message_model.tests also compare every call with a plain version, under a client that scrambles its memory. test/hosts.sh races the demo's service against another process, on real shared memory. test/importer.sh and slow/importer.sh add the package to a new project, and prove a service's claims there.
 
 ## Speed
 These are the best times of bench/main.stet on one x86-64 core, from a build by `stet build bench/main.stet -o tmp/bench`.
@@ -97,5 +165,10 @@ These are the best times of bench/main.stet on one x86-64 core, from a build by 
 | Following a link whose fields are saved | 7 ns, or 12 ns if the scratch space is nearly full |
 | Copying a whole request of 64 KiB, for comparison | 0.8 µs |
 | Streaming 256 MiB | 9 ms, the same as a plain copy |
+| Joining and streaming 256 shuffled pieces of 4 KiB | 26 µs, beside 13 µs for a plain copy of 1 MiB |
+| The same 1 MiB in 4,096 pieces, or in 65,536 | 0.26 ms, or 5 ms |
+| Reading a message's saved field again | 40 ns, or 170 ns if it crosses pieces |
 
 A first read below bytes that are already saved has to move them, so a request's worst case grows with the square of its limits. Filling 4 KiB backward a byte at a time takes 0.1 ms, and filling 64 KiB in random order, with no limit on ranges, about 0.2 s. The client's offsets choose that order, and with limits of 16 MiB and 65,536 ranges it can cost 10 s. So keep the limits near what your requests need, and stream what's large.
+
+Joining n pieces sorts them, so that and a call on all of them each take time that grows as n log n. Together they cost about 50 ns a piece at 256 pieces, and 75 ns at 65,536. Each new range or payload also moves those above it, as for a view. A call that touches at most 16 pieces, as a number or a link always does, takes log n. One that touches more looks at all n, even on a narrow part: saving a message of 65,536 pieces in parts of 17 takes 2 s, and of 1,024 pieces 0.4 ms. So keep your room near what your requests need too.
