@@ -67,7 +67,6 @@ internal fn Message.span_at(self, at: Size) -> Span {
   offset = @window.span.start + at
   index = @pieces.partition_point(other => other.at <= offset) - 1
   piece = @pieces[index]
-  proof piece_has_its_bytes(self, index)
   Span {
     start: piece.span.start + (offset - piece.at),
     end: min(piece.span.end, piece.span.start + (@window.span.end - piece.at)),
@@ -100,9 +99,7 @@ fn Message.list_spans(self, edit listed: Places) -> Size {
 
   var done = 0
   while done < @size() and listed.count < max_listed {
-    invariant 0 <= done <= @size() and listed.count <= was.count + done
-    invariant done == 0 or done == @size() or @is_between_pieces(done)
-    invariant listed.is_only_listed() == was.is_only_listed()
+    // Each byte below `done` has been listed once.
     invariant every position: Int {
       listed.times(position) == was.times(position) + @times_below(done, position)
     }
@@ -168,10 +165,6 @@ fn lay_out(views: [View], edit pieces: [Piece]) {
   for index, view in views {
     invariant at == views[..index].sum(other => other.size())
     invariant is_end_to_end(pieces[..index]) and end_of(pieces[..index]) == at
-    invariant every done in 0..index {
-      pieces[done].span == views[done].span
-        and pieces[done].at == views[..done].sum(other => other.size())
-    }
 
     pieces[index] = Piece { at, span: view.span }
     at += view.size()

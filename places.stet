@@ -19,8 +19,6 @@ pub fn sort_by_place(edit pieces: [Piece]) {
 
   // That doesn't claim to leave them in order, so this pass makes sure. It has nothing to move.
   for index in 0..pieces.size {
-    invariant is_by_place(pieces[..index]) and is_permutation(pieces, old pieces)
-
     insert_last(edit pieces[..index + 1], piece => piece.span.start)
   }
 }
@@ -38,7 +36,6 @@ fn insert_last<T: Plain>(edit items: [T], key: pure fn(T) -> Int) {
 
   var at = items.size - 1
   while at > 0 and key(items[at - 1]) > key(items[at]) {
-    invariant is_permutation(items, old items)
     invariant every i in 0..items.size {
       every j in 0..i { i == at or key(items[j]) <= key(items[i]) }
     }
@@ -82,7 +79,6 @@ pub fn Places.add(edit self, span: Span) {
   @listed[@count] = span
   @count += 1
   spec unsorted = @listed[..@count]
-  prove unsorted == (old self).listed[..old @count] + [span]
   insert_last(edit @listed[..@count], other => -other.start)
   proof same_spans_have_same_places(@listed[..@count], unsorted)
 }

@@ -246,7 +246,6 @@ pub fn read_then_join(
   reader.join(pieces, edit room)
   reader.read_message(room.message(), edit buffer)
   prove room.message().has_at(at, pieces[index])
-  prove at + pieces[index].size() <= room.message().size()
   prove reader.holds_all(field.start(), earlier)
   prove reader.holds_all(pieces[index].start(), buffer[at..at + pieces[index].size()])
   earlier

@@ -204,7 +204,6 @@ fn Scratch.repeats_unsaved(self, places: Places) -> Bool {
     if span.start < reach {
       shared = Span { ..span, end: min(span.end, reach) }
       gap = @saved.first_gap(shared).span
-      prove gap.is_empty() or (places.times(gap.start) > 1 and not @saved.has(gap.start))
       if not gap.is_empty() { return true }
     }
 
@@ -254,7 +253,6 @@ pub fn Scratch.copy_saved(self, message: Message, edit out: [u8]) {
 
   var done = 0
   while done < out.size {
-    invariant 0 <= done <= out.size
     invariant every offset in 0..done { @holds(message.position_of(offset), out[offset]) }
 
     span = message.span_at(done)
@@ -263,11 +261,7 @@ pub fn Scratch.copy_saved(self, message: Message, edit out: [u8]) {
     }
 
     gap = @saved.first_gap(span)
-    prove gap.span.is_empty() by {
-      prove if not gap.span.is_empty() { not @saved.has(gap.span.start) }
-    }
 
-    prove @holds_in_a_row(span, gap.rank - span.size())
     out[done..done + span.size()].copy_from(@bytes[gap.rank - span.size()..gap.rank])
     done += span.size()
   }

@@ -8,22 +8,10 @@ proof fn offset_is_in_piece(pieces: [Piece], index: Int, offset: Int) {
   claim position_in(pieces, offset) == pieces[index].span.start + (offset - pieces[index].at)
 }
 
-proof fn piece_has_its_bytes(message: Message, index: Int) {
-  require 0 <= index < message.pieces.size
-  claim every offset in message.pieces[index].at..end_of_piece(message.pieces[index]) {
-    position_in(message.pieces, offset)
-      == message.pieces[index].span.start + (offset - message.pieces[index].at)
-  } by {
-    offset_is_in_piece(message.pieces, index, offset)
-  }
-}
-
 proof fn pieces_have_their_bytes(message: Message) {
   require message.window.span.start == 0
   claim every index in 0..message.pieces.size {
     message.has_span_at(message.pieces[index].at, message.pieces[index].span)
-  } by {
-    piece_has_its_bytes(message, index)
   }
 }
 
@@ -97,10 +85,6 @@ internal proof fn counts_grow(message: Message, start: Int, end: Int) {
 proof fn byte_is_in_request(message: Message, at: Int) {
   require 0 <= at < message.size()
   claim message.request.span.has(message.position_of(at))
-
-  offset = message.window.span.start + at
-  index = message.pieces.partition_point(piece => piece.at <= offset) - 1
-  offset_is_in_piece(message.pieces, index, offset)
 }
 
 // A message's positions are those of its bytes, which are all in its request.

@@ -50,7 +50,6 @@ pub proof fn same_places_are_judged_alike(scratch: Scratch, a: SpecSet<Int>, b: 
   claim scratch.streamed.count_with_all(a) == scratch.streamed.count_with_all(b)
 
   ranges.totals_with_same(scratch.saved, a, b)
-  ranges.totals_with_same(scratch.streamed, a, b)
 }
 
 // If all of a read's runs fit together, one of them can only be short of a range, and only until

@@ -2,21 +2,10 @@
 
 part of places
 
-proof fn permutation_count<T: Exact>(a: [T], b: [T], predicate: fn(T) -> Bool) {
-  require is_permutation(a, b)
-  claim a.count(predicate) == b.count(predicate)
-
-  permutation_sum(a, b, item => Int(predicate(item)))
-  prove a.count(predicate) == a.sum(item => Int(predicate(item)))
-  prove b.count(predicate) == b.sum(item => Int(predicate(item)))
-}
-
 proof fn same_spans_have_same_places(a: [Span], b: [Span]) {
   require is_permutation(a, b)
   claim every position: Int {
     a.count(span => span.has(position)) == b.count(span => span.has(position))
-  } by {
-    permutation_count(a, b, span => span.has(position))
   }
 }
 
@@ -24,6 +13,4 @@ pub proof fn same_pieces_have_same_places(a: [Piece], b: [Piece], window: Span, 
   require is_permutation(a, b)
   claim a.count(piece => piece.starts_and_has(window, position))
     == b.count(piece => piece.starts_and_has(window, position))
-
-  permutation_count(a, b, piece => piece.starts_and_has(window, position))
 }
