@@ -96,7 +96,7 @@ test "a message of 2^56 bytes is read across its pieces, and streamed" with Memo
   expect buffer == [2, 3, 4] and reader.used() == Limits { bytes: 4, ranges: 2, payloads: 1 }
 }
 
-// Work that grew with the square of the number of pieces would pass a test's time limit here.
+// Work that grew with the square of the number of pieces would run out of time here.
 test "many shuffled pieces fit one range and one payload, and each number is quick to find"
     with Memory = Vast {} {
   count = 200_000
