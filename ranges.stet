@@ -149,6 +149,14 @@ pub fn RangeSet.has_room_for_all(self, places: Places) -> Bool {
   count <= @ranges.size
 }
 
+// Whether the table has room to lose a span that isn't empty. One that cuts a range in two needs a
+// slot for the second half.
+pub fn RangeSet.has_room_without(self, span: Span) -> Bool {
+  if @count < @ranges.size { return true }
+  index = @first_ending_after(span.end)
+  index == @count or span.start <= @ranges[index].start
+}
+
 // Counts the ranges that a span would be merged with.
 fn RangeSet.count_touching(self, span: Span) -> Size {
   proved require span.start < span.end
@@ -242,6 +250,39 @@ pub inline fn RangeSet.fill(edit self, gap: Gap) {
     @ranges[index] = Range { start: span.start, end: span.end, rank }
     @count += 1
   }
+}
+
+// Removes a span that isn't empty, and that the table has room to lose. Returns the ranks that its
+// positions had.
+pub fn RangeSet.remove(edit self, span: Span) -> Span {
+  freed = Span { start: @count_below(span.start), end: @count_below(span.end) }
+
+  // The ranges before `below` stay, and those from `above` on move to follow them. A range that
+  // reaches past both ends of the span is in both groups.
+  below = @ranges[..@count].partition_point(range => range.start < span.start)
+  above = @first_ending_after(span.end)
+  @ranges.copy_items(above, below, @count - above)
+  @count = below + (@count - above)
+  @size -= freed.size()
+
+  if below > 0 {
+    @ranges[below - 1].end = min(@ranges[below - 1].end, span.start)
+  }
+
+  if below < @count {
+    @ranges[below].start = max(@ranges[below].start, span.end)
+    @ranges[below].rank = freed.end
+  }
+
+  for edit range in @ranges[below..@count] { range.rank -= freed.size() }
+  freed
+}
+
+// Counts the set's positions below this one.
+fn RangeSet.count_below(self, position: Size) -> Size {
+  index = @first_ending_after(position)
+  if index == @count { return @size }
+  @ranges[index].rank + max(position - @ranges[index].start, 0)
 }
 
 // Returns the index of the first range that has `position` or lies above it, or else `count`.

@@ -117,3 +117,46 @@ test "a table takes any places whose runs it can hold, even if some only fit aft
     expect List.filled_by(8, at => grown.overlaps(span_of(at, at))) == wanted
   }
 }
+
+test "removing a span trims the ranges at its ends, drops those inside it, or cuts one in two" {
+  var set = RangeSet.new(3)
+  for start in [2, 8, 14] { set.add(Span { start, end: start + 4 }) }
+  expect not set.has_room_without(Span { start: 9, end: 11 })
+
+  expect set.remove(Span { start: 5, end: 15 }) == Span { start: 3, end: 9 }
+  expect set.listed() == [(2, 5), (15, 18)] and set.size == 6
+
+  expect set.remove(Span { start: 3, end: 4 }) == Span { start: 1, end: 2 }
+  expect set.listed() == [(2, 3), (4, 5), (15, 18)] and set.size == 5
+}
+
+test "a table loses any span if it can hold the runs that are left" {
+  mask = each(0..256)
+  members = List.filled_by(8, at => ((mask >> at) & 1) == 1)
+  capacity = run_count(members) + each(0..2)
+  var set = RangeSet.new(capacity)
+  for at, is_member in members {
+    if is_member { set.add(span_of(at, at)) }
+  }
+
+  for first in 0..8 {
+    for last in first..8 {
+      span = span_of(first, last)
+      var wanted = copy members
+      wanted[span.start..span.end].fill(false)
+      expect set.has_room_without(span) == (run_count(wanted) <= capacity)
+      if not set.has_room_without(span) { continue }
+
+      var left = copy set
+      freed = left.remove(span)
+      expect freed.start == members[..span.start].count(is_member => is_member)
+      expect freed.end == members[..span.end].count(is_member => is_member)
+      expect left.count == run_count(wanted) and left.size == set.size - freed.size()
+      for at, is_wanted in wanted {
+        gap = left.first_gap(span_of(at, at))
+        expect gap.span.is_empty() == is_wanted
+        expect gap.rank == wanted[..at + 1].count(is_member => is_member)
+      }
+    }
+  }
+}
