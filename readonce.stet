@@ -22,11 +22,12 @@ pub port Memory {
 
 // How much scratch space one request may use.
 pub data Limits {
-  // How many different bytes may be saved.
+  // How many different bytes may be saved at a time.
   bytes: Size = 4096,
   // How many separate ranges those may form. Ranges that touch or overlap count as one.
   ranges: Size = 64,
-  // How many separate payloads may be streamed. Here too, those that touch count as one.
+  // How many separate payloads may be streamed, counting each view that's given back as one. Here
+  // too, those that touch count as one.
   payloads: Size = 16,
 }
 
@@ -41,7 +42,8 @@ pub type Error =
   | out_of_bounds
   // The call needs more scratch space than this limit allows.
   | out_of_scratch(Limit)
-  // The call needs a byte that was streamed without being saved, and so can't be had again.
+  // The call needs a byte that was streamed without being saved, or was given back, and so can't be
+  // had again.
   | already_streamed
   // A payload or a message is larger than the place that it was to go, or than 2^56 bytes.
   | too_large
@@ -110,8 +112,9 @@ pub spec fn View.contains(self, inner: View) -> Bool {
 // Reads one request at a time. It can't be copied, since each copy would fetch the same bytes.
 // `request` is the last one that began, and `is_open` says that it hasn't ended.
 pub unique type Reader { scratch: Scratch, request: View, is_open: Bool }
-  // Until the next request, a byte that's been saved keeps its value, and none is fetched again.
-  claim every pub method except [begin] { @keeps_bytes_of(old self) }
+  // A saved byte keeps its value until it's given back or the request ends, and none is fetched
+  // again.
+  claim every pub method except [begin, give_back] { @keeps_bytes_of(old self) }
   claim every pub method except [begin] { @fetched_once_since(old self) }
   // Nothing is saved that wasn't fetched, and the limits stay as they were set.
   claim every pub method { @has_fetched_all_saved_since(old self) }
@@ -160,7 +163,7 @@ pub fn Reader.begin(edit self, at: i128, size: i128) -> View fails Error uses Me
   @request
 }
 
-// How much of each limit this request has used so far.
+// How much of each limit this request is using.
 pub fn Reader.used(self) -> Limits {
   claim never panics
   claim @scratch.is_counted_by(result)
@@ -497,6 +500,13 @@ pub fn Reader.stream_into(edit self, payload: View, edit destination: [u8]) fail
   span = @span_of(payload)
   if span.size() > destination.size { fail :too_large }
   @scratch.stream(span, edit destination, _ => {})
+}
+
+// Frees the room that a view's saved bytes took. None of its bytes can be read or streamed again in
+// this request, even those that never were. The view counts as a payload, and needs one more range
+// if it cuts a saved range in two.
+pub fn Reader.give_back(edit self, view: View) fails Error uses nothing {
+  @scratch.give_back(@span_of(view))
 }
 
 // Another Reader's view may have the same id, so the bounds are checked too.

@@ -9,6 +9,7 @@ import ./readonce { Error, Limits, Memory }
 // byte's rank in `saved` is its index there, and any saved span is one slice.
 //
 // `streamed` has each payload whole, including any saved bytes inside it. Its other bytes are gone.
+// A span that's been given back is there too, as a payload with nothing saved.
 pub type Scratch { saved: RangeSet, bytes: List<u8>, streamed: RangeSet }
   claim @saved.size <= @bytes.size
 
@@ -273,7 +274,19 @@ fn Scratch.gather(self, span: Span, edit out: [u8]) {
   }
 }
 
-// Counts the bytes of a span that would have to be fetched, and fails if one has been already.
+// Frees a span's saved bytes, and records that all of it is gone. Marking only what was fetched
+// would take an entry for each field, where spans that lie end to end share one.
+pub fn Scratch.give_back(edit self, span: Span) {
+  if span.is_empty() { return }
+  if not @saved.has_room_without(span) { fail Error.out_of_scratch(:ranges) }
+  if not @streamed.has_room_for(span) { fail Error.out_of_scratch(:payloads) }
+
+  @streamed.add(span)
+  freed = @saved.remove(span)
+  @bytes.copy_items(freed.end, freed.start, @saved.size - freed.start)
+}
+
+// Counts the bytes of a span that would have to be fetched, and fails if one is gone.
 fn Scratch.count_missing(self, span: Span) -> Size {
   claim if @has_lost_any(span) {
     fails Error.already_streamed

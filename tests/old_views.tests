@@ -5,7 +5,15 @@ import readonce { Limits, Link, Memory, Message, Reader, Room, View }
 import readonce/simulated { Client }
 import ./numbers { Number }
 
-type Call = with_bytes | save | stream | stream_into | follow_from | follow_fixed_from | follow_into
+type Call =
+  | with_bytes
+  | save
+  | stream
+  | stream_into
+  | follow_from
+  | follow_fixed_from
+  | follow_into
+  | give_back
 
 // Makes a call with `view`. A link needs a second view, which is the current request.
 fn Call.make(self, edit reader: Reader, view: View, request: View) {
@@ -20,6 +28,7 @@ fn Call.make(self, edit reader: Reader, view: View, request: View) {
     :follow_fixed_from =>
       _ = reader.follow(view, Link { offset: :fixed(0), count: :fixed(0) }, request)
     :follow_into => _ = reader.follow(request, link, view)
+    :give_back => reader.give_back(view)
   }
 }
 
