@@ -7,9 +7,18 @@ import readonce/simulated { Client }
 import ./model { Outcome, Place, Plain, SinkFailed, Source, any_source, in_chunks, one_of }
 import ./numbers { Number }
 
-// `as_view` saves the request's own bytes, and not a message's. A link goes from the step's part
-// to the whole message, except that `from_view` or `to_view` puts the request in place of one.
-type Action = as_view | save | read | read_number(Number) | stream | stream_into | follow(Route)
+// `as_view` saves the first piece's own view, and `give_back` gives that back. A link goes from the
+// step's part to the whole message, except that `from_view` or `to_view` puts the request in place
+// of one.
+type Action =
+  | as_view
+  | give_back
+  | save
+  | read
+  | read_number(Number)
+  | stream
+  | stream_into
+  | follow(Route)
 
 type Ends = between_messages | from_view | to_view
 
@@ -67,6 +76,10 @@ fn perform_plainly(edit plain: Plain, step: Step, seen: [u8]) -> Outcome {
 
       :done
     }
+    :give_back => {
+      for (at, size) in step.pieces.first_items(1) { plain.give_back(plain.request.part(at, size)) }
+      :done
+    }
     :save => {
       _ = read(edit plain, part, seen)
       :done
@@ -113,6 +126,10 @@ fn perform(edit reader: Reader, request: View, edit room: Room, step: Step) -> O
   match step.action {
     :as_view => {
       for piece in pieces.first_items(1) { reader.save(piece) }
+      :done
+    }
+    :give_back => {
+      for piece in pieces.first_items(1) { reader.give_back(piece) }
       :done
     }
     :save => {
@@ -221,6 +238,7 @@ fn any_step(edit rng: random.Rng, request_size: Size) -> Step {
   Step {
     action: one_of(edit rng, [
       Action.as_view,
+      :give_back,
       :save,
       :read,
       :read_number(number),

@@ -24,6 +24,7 @@ type Action =
   | part
   | rest
   | follow(Route)
+  | give_back
   | begin_outside
 
 data Step {
@@ -117,6 +118,20 @@ pub fn Plain.mark(edit self, places: [Place], is_stream: Bool) {
     }
   }
 
+  @change_to(next)
+}
+
+// None of a place's bytes is saved any more, and the place counts as a payload.
+pub fn Plain.give_back(edit self, place: Place) {
+  if place.is_old { fail Error.wrong_request }
+
+  var next = copy self
+  next.saved[place.start..][..place.size].fill(false)
+  next.streamed[place.start..][..place.size].fill(true)
+  @change_to(next)
+}
+
+fn Plain.change_to(edit self, take next: Plain) {
   used = next.used()
   if used.bytes > @limits.bytes { fail Error.out_of_scratch(:bytes) }
   if used.ranges > @limits.ranges { fail Error.out_of_scratch(:ranges) }
@@ -195,6 +210,10 @@ fn Plain.perform(edit self, step: Step, seen: [u8]) -> Outcome {
       if offset + count * route.item_size > base.size { fail Error.out_of_bounds }
       @keep(base.part(Int(offset), Int(count * route.item_size)))
     }
+    :give_back => {
+      @give_back(view.part(step.at, step.size))
+      :done
+    }
     :begin_outside => {
       @end_request()
       fail Error.out_of_bounds
@@ -242,6 +261,10 @@ fn perform(edit reader: Reader, request: View, edit kept: List<View>, step: Step
     :follow(Route { offset, count, item_size, base }) => {
       link = Link { offset: offset.field(), count: count.field(), item_size }
       keep(edit kept, reader.follow(view, link, pick(request, kept, base)))
+    }
+    :give_back => {
+      reader.give_back(view.part(step.at, step.size))
+      :done
     }
     :begin_outside => keep(edit kept, reader.begin(step.at, Memory.size() - step.at + 1))
   }
@@ -326,7 +349,7 @@ test "long requests agree with the plain version" {
   seed = each(0..24)
   var rng = random.new(seed)
   limits = Limits { bytes: 100 + rng.below(300), ranges: 8 + rng.below(50), payloads: 6 }
-  steps = List.filled_by(300, _ => {
+  var steps = List.filled_by(300, _ => {
     reads: Action = if rng.below(2) == 0 { :read_bytes } else { :read_number }
     streams: Action = if rng.below(2) == 0 { :stream } else { :stream_into }
     Step {
@@ -339,6 +362,10 @@ test "long requests agree with the plain version" {
   })
 
   var pair = Pair.new(limits)
+  _ = pair.compare_request(400, steps, seed)
+
+  // The second time, some views are given back from among the many ranges.
+  for _ in 0..30 { steps[100 + rng.below(200)].action = :give_back }
   _ = pair.compare_request(400, steps, seed)
 }
 
@@ -365,6 +392,7 @@ fn nested_step(edit rng: random.Rng) -> Step {
     :rest,
     :follow(route),
     :follow(route),
+    :give_back,
   ]
   Step {
     action: one_of(edit rng, actions),
@@ -409,7 +437,7 @@ test "links, views of views, old views and failing sinks agree with the plain ve
 
 test "every three steps on five bytes agree with the plain version" {
   var choices = List<Step>()
-  for action in [Action.read_bytes, :stream] {
+  for action in [Action.read_bytes, :stream, :give_back] {
     for at in 0..5 {
       for size in 1..=5 - at { choices.push(Step { action, at, size, chunk_size: 3 }) }
     }
@@ -420,6 +448,20 @@ test "every three steps on five bytes agree with the plain version" {
     for b in choices {
       var pair = Pair.new(limits)
       for c in choices { _ = pair.compare_request(5, [a, b, c], 0) }
+    }
+  }
+}
+
+test "giving back any view of seven bytes agrees with the plain version, whichever are saved" {
+  mask = each(0..128)
+  saved = List.filled_by(7, at => ((mask >> at) & 1) == 1)
+  saves = List.filled_by(7, at => Step { action: :save, at, size: Int(saved[at]), chunk_size: 1 })
+  reads = List.filled_by(7, at => Step { action: :read_bytes, at, size: 1, chunk_size: 1 })
+  var pair = Pair.new(Limits { ranges: run_count(saved) + each(0, 1), payloads: each(0, 1) })
+  for at in 0..=7 {
+    for size in 0..=7 - at {
+      give_back = Step { action: :give_back, at, size, chunk_size: 1 }
+      _ = pair.compare_request(7, saves + [give_back, give_back] + reads, mask)
     }
   }
 }
