@@ -1,4 +1,5 @@
-// Times typical requests, bulk payloads, messages, and the orders of reads that cost the most.
+// Times typical requests, bulk payloads, messages, batches, and the orders of reads that cost the
+// most.
 
 import random
 import readonce { Limits, Link, Memory, Reader, Room, View }
@@ -69,6 +70,19 @@ fn follow_saved_links(edit reader: Reader, at: Int) -> Int {
 fn read_bytes(edit reader: Reader, at: Int, order: [Int]) -> Int {
   request = reader.begin(at, request_size)
   order.sum(offset => Int(reader.u8(request, offset)))
+}
+
+// Reads two fields of each of 4,096 records, and gives each back.
+fn walk_batch(edit reader: Reader, at: Int) -> Int {
+  request = reader.begin(at, request_size)
+  var total = 0
+  for offset in 0..request_size by 16 {
+    record = request.part(offset, 16)
+    total += Int(reader.be32(record, 0)) + reader.be16(record, 8)
+    reader.give_back(record)
+  }
+
+  total
 }
 
 fn stream_all(edit reader: Reader, edit buffer: [u8]) -> Int {
@@ -152,6 +166,7 @@ fn main() {
       bench.time("32 links, table saved first", starts, at => follow_links(edit reader, at, true))
       bench.time("32 saved links alone", starts, at => follow_saved_links(edit reader, at))
       bench.time("the same, with no room to spare", starts, at => follow_saved_links(edit full, at))
+      bench.time("walking 4,096 records", starts, at => walk_batch(edit reader, at))
       bench.time("copying a 64 KiB request", starts, at => {
         Memory.fetch(at, edit buffer)
         buffer[0]

@@ -120,3 +120,21 @@ test "many shuffled pieces fit one range and one payload, and each number is qui
   expect bytes == order.map(at => u8.wrap(largest - count + at))
   expect reader.used() == Limits { bytes: count, ranges: 1, payloads: 1 }
 }
+
+test "the largest request is given back from a full table, around the bytes at its ends"
+    with Memory = Vast {} {
+  ranges = 1 << 16
+  var reader = Reader.new(Limits { bytes: 1 << 24, ranges })
+  request = reader.begin(0, largest)
+  for index in 0..ranges - 1 { reader.save(request.part(index << 40, 256)) }
+  reader.save(request.rest(largest - 256))
+  expect reader.give_back(request.part(1, 1)) fails :out_of_scratch(:ranges)
+
+  reader.give_back(request.part(2, largest - 4))
+  expect reader.used() == Limits { bytes: 4, ranges: 2, payloads: 1 }
+  expect reader.be16(request, 0) == 0x0001 and reader.be16(request, largest - 2) == 0xfeff
+
+  reader.give_back(request)
+  expect reader.used() == Limits { bytes: 0, ranges: 0, payloads: 1 }
+  expect reader.u8(request, each(0, largest - 1)) fails :already_streamed
+}
