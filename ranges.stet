@@ -1,6 +1,6 @@
 // A set of positions, kept as sorted ranges in a table of fixed size. Ranges that touch are merged.
 
-part proofs/counting, proofs/runs
+part proofs/counting, proofs/removing, proofs/runs
 
 import ./places { Places, has_none, splits_at }
 
@@ -152,8 +152,13 @@ pub fn RangeSet.has_room_for_all(self, places: Places) -> Bool {
 // Whether the table has room to lose a span that isn't empty. One that cuts a range in two needs a
 // slot for the second half.
 pub fn RangeSet.has_room_without(self, span: Span) -> Bool {
+  proved require span.start < span.end
+  claim result == (@count < @capacity() or not @surrounds(span))
+  claim result == (@count_without(span) <= @capacity()) by { count_without_span(self, span) }
+
   if @count < @ranges.size { return true }
   index = @first_ending_after(span.end)
+  proof surrounded_by_one_range(self, span, index)
   index == @count or span.start <= @ranges[index].start
 }
 
@@ -255,12 +260,18 @@ pub inline fn RangeSet.fill(edit self, gap: Gap) {
 // Removes a span that isn't empty, and that the table has room to lose. Returns the ranks that its
 // positions had.
 pub fn RangeSet.remove(edit self, span: Span) -> Span {
+  proved require span.start < span.end and (@count < @capacity() or not @surrounds(span))
+  claim @is_difference_of(old self, span)
+  claim result.end <= old @size and @size == old @size - result.size()
+  claim every position: Int { @has_closed_up(old self, span, result, position) }
+
   freed = Span { start: @count_below(span.start), end: @count_below(span.end) }
 
   // The ranges before `below` stay, and those from `above` on move to follow them. A range that
   // reaches past both ends of the span is in both groups.
   below = @ranges[..@count].partition_point(range => range.start < span.start)
   above = @first_ending_after(span.end)
+  proof surrounded_by_one_range(self, span, above)
   @ranges.copy_items(above, below, @count - above)
   @count = below + (@count - above)
   @size -= freed.size()
@@ -275,11 +286,15 @@ pub fn RangeSet.remove(edit self, span: Span) -> Span {
   }
 
   for edit range in @ranges[below..@count] { range.rank -= freed.size() }
+  proof other_positions_are_kept(self, old self, span, freed, below, above)
   freed
 }
 
 // Counts the set's positions below this one.
 fn RangeSet.count_below(self, position: Size) -> Size {
+  claim result <= @size and result <= position
+  claim every i in 0..@count { @ranges[i].allows_rank(position, result) }
+
   index = @first_ending_after(position)
   if index == @count { return @size }
   @ranges[index].rank + max(position - @ranges[index].start, 0)
@@ -314,6 +329,11 @@ pub spec fn RangeSet.has_any(self, start: Int, end: Int) -> Bool {
 
 pub spec fn RangeSet.touches(self, span: Span) -> Bool { @has_any(span.start - 1, span.end + 1) }
 
+// Whether the set has all of a span, and the positions on both sides of it.
+pub spec fn RangeSet.surrounds(self, span: Span) -> Bool {
+  every position in span.start - 1..span.end + 1 { @has(position) }
+}
+
 pub spec fn RangeSet.capacity(self) -> Int { @ranges.size }
 
 pub spec fn RangeSet.has_slot_for(self, span: Span) -> Bool {
@@ -324,6 +344,13 @@ pub spec fn RangeSet.has_slot_for(self, span: Span) -> Bool {
 pub spec fn RangeSet.is_union_of(self, earlier: RangeSet, span: Span) -> Bool {
   @capacity() == earlier.capacity() and every position: Int {
     @has(position) == (earlier.has(position) or span.has(position))
+  }
+}
+
+// The same, with a span removed.
+pub spec fn RangeSet.is_difference_of(self, earlier: RangeSet, span: Span) -> Bool {
+  @capacity() == earlier.capacity() and every position: Int {
+    @has(position) == (earlier.has(position) and not span.has(position))
   }
 }
 
@@ -358,7 +385,18 @@ spec fn RangeSet.starts_run_with(self, span: Span, position: Int) -> Bool {
   (@has(position) or span.has(position)) and not (@has(position - 1) or span.has(position - 1))
 }
 
-// The same two counts, with two spans added.
+// How many runs there would be with a span removed.
+pub spec fn RangeSet.count_without(self, span: Span) -> Int {
+  opaque
+
+  range_list(0, position_limit).count(position => @starts_run_without(span, position))
+}
+
+spec fn RangeSet.starts_run_without(self, span: Span, position: Int) -> Bool {
+  @has(position) and not span.has(position) and (span.has(position - 1) or not @has(position - 1))
+}
+
+// The counts of positions and of runs, with two spans added.
 
 pub spec fn RangeSet.size_with_both(self, a: Span, b: Span) -> Int {
   opaque
@@ -429,11 +467,38 @@ spec fn is_ranked(ranges: [Range], count: Int, size: Int) -> Bool {
 
 spec fn Range.end_rank(self) -> Int { @rank + (@end - @start) }
 
+// Whether a position could have this many of the set's below it, to judge by one of its ranges.
+spec fn Range.allows_rank(self, position: Int, rank: Int) -> Bool {
+  if position < @start { return rank <= @rank }
+  if position > @end { return rank >= @end_rank() }
+  rank == @rank + (position - @start)
+}
+
 // Whether the set has a position, with this many others below it.
 pub spec fn RangeSet.ranks(self, position: Int, rank: Int) -> Bool {
   any i in 0..@count {
     @ranges[i].start <= position < @ranges[i].end
       and rank == @ranges[i].rank + (position - @ranges[i].start)
+  }
+}
+
+// Whether a position that was below a removed span has kept its rank, and one that was above it has
+// come down by the ranks that were freed.
+pub spec fn RangeSet.has_closed_up(
+  self,
+  earlier: RangeSet,
+  span: Span,
+  freed: Span,
+  position: Int,
+) -> Bool {
+  every rank: Int {
+    if earlier.ranks(position, rank) and not span.has(position) {
+      if position < span.start {
+        rank < freed.start and @ranks(position, rank)
+      } else {
+        rank >= freed.end and @ranks(position, rank - freed.size())
+      }
+    }
   }
 }
 

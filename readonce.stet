@@ -113,9 +113,9 @@ pub spec fn View.contains(self, inner: View) -> Bool {
 // `request` is the last one that began, and `is_open` says that it hasn't ended.
 pub unique type Reader { scratch: Scratch, request: View, is_open: Bool }
   // A saved byte keeps its value until it's given back or the request ends, and none is fetched
-  // again.
+  // again. `give_back` can't fetch, and has its own claims about the rest.
   claim every pub method except [begin, give_back] { @keeps_bytes_of(old self) }
-  claim every pub method except [begin] { @fetched_once_since(old self) }
+  claim every pub method except [begin, give_back] { @fetched_once_since(old self) }
   // Nothing is saved that wasn't fetched, and the limits stay as they were set.
   claim every pub method { @has_fetched_all_saved_since(old self) }
   claim every pub method { @has_limits_of(old self) }
@@ -506,6 +506,18 @@ pub fn Reader.stream_into(edit self, payload: View, edit destination: [u8]) fail
 // this request, even those that never were. The view counts as a payload, and needs one more range
 // if it cuts a saved range in two.
 pub fn Reader.give_back(edit self, view: View) fails Error uses nothing {
+  claim if (old self).refusal_to_give_back(view) is some(error) { fails error } else { succeeds }
+  claim if succeeds { @has_given_back(old self, view) } else { @is_untouched_since(old self) }
+  claim if succeeds {
+    @used().bytes == (old self).used().bytes - (old self).saved_in(view)
+  }
+
+  // It's still the same request, and no byte that was used is forgotten, so none is fetched again.
+  claim @request == old @request and @is_open == old @is_open
+  claim every position: Size {
+    if (old self).has_used(position) { @has_used(position) }
+  }
+
   @scratch.give_back(@span_of(view))
 }
 
@@ -596,6 +608,13 @@ pub spec fn Reader.refusal_to_stream(self, view: View) -> Error? {
   if @accepts(view) { @scratch.refusal_to_stream(view.span) } else { :wrong_request }
 }
 
+pub spec fn Reader.refusal_to_give_back(self, view: View) -> Error? {
+  if @accepts(view) { @scratch.refusal_to_give_back(view.span) } else { :wrong_request }
+}
+
+// How many of a view's bytes are saved.
+pub spec fn Reader.saved_in(self, view: View) -> Int { @scratch.saved_in(view.span) }
+
 // The `size` bytes at offset `at`, or none if any of them is outside this view.
 pub spec fn View.inner(self, at: Int, size: Int) -> View? {
   if at < 0 or size < 0 or at + size > @end() - @start() { return none }
@@ -665,6 +684,11 @@ spec fn Reader.has_saved_field(self, earlier: Reader, record: View, field: Field
 
 pub spec fn Reader.has_streamed(self, earlier: Reader, view: View) -> Bool {
   @scratch.has_streamed(earlier.scratch, view.span)
+}
+
+// A view counts as a payload, none of it is saved, and every other byte is as it was.
+pub spec fn Reader.has_given_back(self, earlier: Reader, view: View) -> Bool {
+  @scratch.has_given_back(earlier.scratch, view.span)
 }
 
 pub spec fn Reader.has_same_payloads_as(self, earlier: Reader) -> Bool {

@@ -277,6 +277,18 @@ fn Scratch.gather(self, span: Span, edit out: [u8]) {
 // Frees a span's saved bytes, and records that all of it is gone. Marking only what was fetched
 // would take an entry for each field, where spans that lie end to end share one.
 pub fn Scratch.give_back(edit self, span: Span) {
+  claim if (old self).refusal_to_give_back(span) is some(error) {
+    fails error and identical(self, old self)
+  } else {
+    succeeds and @has_given_back(old self, span)
+  }
+
+  claim if succeeds {
+    @used().bytes == (old self).used().bytes - (old self).saved_in(span)
+  }
+
+  proof ranges.count_with_span(@streamed, span)
+  proof ranges.count_without_span(@saved, span)
   if span.is_empty() { return }
   if not @saved.has_room_without(span) { fail Error.out_of_scratch(:ranges) }
   if not @streamed.has_room_for(span) { fail Error.out_of_scratch(:payloads) }
@@ -284,6 +296,12 @@ pub fn Scratch.give_back(edit self, span: Span) {
   @streamed.add(span)
   freed = @saved.remove(span)
   @bytes.copy_items(freed.end, freed.start, @saved.size - freed.start)
+  proof ranges.size_without_span(@saved, old @saved, span)
+  prove every position: Size, byte: u8 {
+    @holds(position, byte) == ((old self).holds(position, byte) and not span.has(position))
+  } by {
+    moved_byte_is_unchanged(self, old self, span, freed, position, byte)
+  }
 }
 
 // Counts the bytes of a span that would have to be fetched, and fails if one is gone.
@@ -413,6 +431,25 @@ pub spec fn Scratch.refusal_to_stream(self, span: Span) -> Error? {
   if @has_lost_any(span) { return :already_streamed }
   if @streamed.count_with(span) > @streamed.capacity() { return :out_of_scratch(:payloads) }
   none
+}
+
+pub spec fn Scratch.refusal_to_give_back(self, span: Span) -> Error? {
+  if @saved.count_without(span) > @saved.capacity() { return :out_of_scratch(:ranges) }
+  if @streamed.count_with(span) > @streamed.capacity() { return :out_of_scratch(:payloads) }
+  none
+}
+
+// How many of a span's bytes are saved.
+pub spec fn Scratch.saved_in(self, span: Span) -> Int { @saved.members(span.start, span.end) }
+
+// All of a span is gone, and every other byte is as it was.
+pub spec fn Scratch.has_given_back(self, earlier: Scratch, span: Span) -> Bool {
+  @saved.is_difference_of(earlier.saved, span)
+    and @streamed.is_union_of(earlier.streamed, span)
+    and @bytes.size == earlier.bytes.size
+    and every position: Size, byte: u8 {
+      @holds(position, byte) == (earlier.holds(position, byte) and not span.has(position))
+    }
 }
 
 // A span has been marked as saved, and nothing else has been marked.

@@ -1,4 +1,4 @@
-// Lemmas that show which values the scratch space holds once it has saved a span.
+// Lemmas that show which values the scratch space holds once it has saved or freed a span.
 
 part of scratch
 
@@ -29,4 +29,29 @@ proof fn new_byte_is_in_span(
   }
 
   old_byte_is_unchanged(now, earlier, position, byte)
+}
+
+// The bytes above a span that's given back move down by as much as their ranks do.
+proof fn moved_byte_is_unchanged(
+  now: Scratch,
+  earlier: Scratch,
+  span: Span,
+  freed: Span,
+  position: Size,
+  byte: u8,
+) {
+  require now.saved.is_difference_of(earlier.saved, span)
+  require now.saved.has_closed_up(earlier.saved, span, freed, position)
+  require now.saved.size == earlier.saved.size - freed.size()
+  require every rank in 0..now.saved.size {
+    now.bytes[rank] == earlier.bytes[if rank < freed.start { rank } else { rank + freed.size() }]
+  }
+
+  claim now.holds(position, byte) == (earlier.holds(position, byte) and not span.has(position))
+
+  if now.is_saved(position) {
+    rank = earlier.saved.first_gap(Span { start: position, end: position + 1 }).rank - 1
+    prove earlier.holds(position, earlier.bytes[rank])
+    prove now.holds(position, earlier.bytes[rank])
+  }
 }
