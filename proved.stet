@@ -19,6 +19,7 @@ pub type Call =
   | follow(View, Link, View)
   | stream(View, u8)
   | stream_into(View)
+  | give_back(View)
   | on_message(Message, MessageCall)
 
 // A link's other end is a view, or a second message.
@@ -162,11 +163,16 @@ pub fn read_twice(
   claim if succeeds { agree(first.start(), result.0, second.start(), result.1) }
 
   earlier = read_bytes(edit reader, first)
+  spec before = reader
   make_all(edit reader, calls, edit buffer)
+  proof readonce.saved_bytes_are_kept(reader, before)
   later = read_bytes(edit reader, second)
 
-  // The first read's bytes are still saved, and a saved byte has only one value.
-  prove reader.holds_all(first.start(), earlier)
+  // A byte that was given back is refused, so those that the reads share have stayed saved.
+  prove every position in max(first.start(), second.start())..min(first.end(), second.end()) {
+    reader.holds(position, earlier[position - first.start()])
+  }
+
   (earlier, later)
 }
 
@@ -205,8 +211,10 @@ pub fn check_then_follow(
 
   offset = reader.le32(record, offset_at)
   size = reader.be16(record, size_at)
+  spec before = reader
   make_all(edit reader, calls, edit buffer)
   target = reader.follow(record, Link { offset: :le32(offset_at), count: :be16(size_at) }, base)
+  proof readonce.saved_bytes_are_kept(reader, before)
   prove reader.holds_field(record, :le32(offset_at), offset)
   prove reader.holds_field(record, :be16(size_at), size)
   (offset, size, target)
@@ -242,11 +250,12 @@ pub fn read_then_join(
   }
 
   earlier = read_bytes(edit reader, field)
+  spec before = reader
   make_all(edit reader, calls, edit buffer)
   reader.join(pieces, edit room)
   reader.read_message(room.message(), edit buffer)
   prove room.message().has_at(at, pieces[index])
-  prove reader.holds_all(field.start(), earlier)
+  proof readonce.reads_agree(reader, before, field.start(), earlier)
   prove reader.holds_all(pieces[index].start(), buffer[at..at + pieces[index].size()])
   earlier
 }
@@ -270,6 +279,7 @@ pub fn read_two_messages(
   }
 
   reader.read_message(first, edit earlier)
+  spec before = reader
   make_all(edit reader, calls, edit later)
   if is_streamed {
     reader.stream_message_into(second, edit later)
@@ -278,7 +288,11 @@ pub fn read_two_messages(
   }
 
   proof readonce.held_byte_is_saved(reader)
-  prove reader.holds_in(first, 0, earlier[..first.size()])
+  proof readonce.saved_bytes_are_kept(reader, before)
+  prove every j in 0..second.size() {
+    position = second.position_of(j)
+    if before.is_saved(position) { reader.holds(position, later[j]) }
+  }
 }
 
 // A sink gets all of a message, in order, unless it fails. Each chunk but the last fills the
@@ -332,7 +346,9 @@ pub fn check_then_follow_message(
   link = Link { offset: :le32(offset_at), count: :be16(size_at) }
   offset = reader.message_le32(record, offset_at)
   size = reader.message_be16(record, size_at)
+  spec before = reader
   make_all(edit reader, calls, edit buffer)
+  proof readonce.link_is_kept_or_refused(reader, before, record, link, base, offset, size)
   target = reader.follow_from_message(record, link, base)
   prove reader.holds_link(record, link, offset, size)
   proof readonce.link_has_one_value(reader, record, link, offset, size)
@@ -381,6 +397,7 @@ spec fn Call.names(self, view: View) -> Bool {
       identical(named, view)
     :u8(named, _) | :le16(named, _) | :le32(named, _) | :le64(named, _) => identical(named, view)
     :be16(named, _) | :be32(named, _) | :be64(named, _) => identical(named, view)
+    :give_back(named) => identical(named, view)
     :follow(record, _, base) => identical(record, view) or identical(base, view)
     :on_message(message, call) => identical(message.joined_in(), view) or match call {
       :follow_from(_, named) | :follow_into(named, _) => identical(named, view)
@@ -446,8 +463,20 @@ spec fn agree(a_start: Int, a: [u8], b_start: Int, b: [u8]) -> Bool {
   }
 }
 
+spec fn Call.gives_back(self, position: Int) -> Bool {
+  self is :give_back(view) and view.start() <= position < view.end()
+}
+
 fn make_all(edit reader: Reader, calls: [Call], edit buffer: [u8]) {
-  claim reader.keeps_bytes_of(old reader)
+  claim reader.is_stable_since(old reader)
+
+  // A saved byte stays saved unless one of the calls gives it back.
+  claim every position: Size, byte: u8 {
+    if (old reader).holds(position, byte) {
+      reader.holds(position, byte) or any call in calls { call.gives_back(position) }
+    }
+  }
+
   claim identical(reader.current_request(), (old reader).current_request())
   claim reader.has_open_request() == (old reader).has_open_request()
 
@@ -457,8 +486,13 @@ fn make_all(edit reader: Reader, calls: [Call], edit buffer: [u8]) {
 }
 
 fn make(edit reader: Reader, call: Call, edit buffer: [u8]) {
-  claim reader.keeps_bytes_of(old reader) and reader.fetched_once_since(old reader)
+  claim reader.is_stable_since(old reader) and reader.fetched_once_since(old reader)
   claim reader.has_fetched_all_saved_since(old reader)
+  claim every position: Size, byte: u8 {
+    if (old reader).holds(position, byte) {
+      reader.holds(position, byte) or call.gives_back(position)
+    }
+  }
 
   // Whichever call runs out of scratch space, it costs the service none of what's left.
   claim if fails Error(:out_of_scratch(_)) { reader.is_untouched_since(old reader) }
@@ -480,6 +514,7 @@ fn make(edit reader: Reader, call: Call, edit buffer: [u8]) {
       reader.stream(payload, edit buffer, chunk => if chunk.has(bad_byte) { fail SinkFailed {} })
     }
     :stream_into(payload) => reader.stream_into(payload, edit buffer)
+    :give_back(view) => reader.give_back(view)
     :on_message(message, inner) => make_on_message(edit reader, message, inner, edit buffer)
   }
 }

@@ -575,6 +575,17 @@ pub spec fn Reader.keeps_bytes_of(self, earlier: Reader) -> Bool {
   @scratch.keeps_bytes_of(earlier.scratch)
 }
 
+// Each byte that had been used still counts as used, and has no value but the one that it had.
+// Unlike `keeps_bytes_of`, this also holds when views are given back.
+pub spec fn Reader.is_stable_since(self, earlier: Reader) -> Bool {
+  (every position: Size {
+    if earlier.has_used(position) { @has_used(position) }
+  })
+    and every position: Size, byte: u8 {
+      if earlier.has_used(position) and @holds(position, byte) { earlier.holds(position, byte) }
+    }
+}
+
 pub spec fn Reader.has_fetched_all_saved_since(self, earlier: Reader) -> Bool {
   @scratch.has_fetched_all_saved_since(earlier.scratch)
 }

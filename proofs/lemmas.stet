@@ -127,3 +127,66 @@ pub proof fn held_byte_is_saved(reader: Reader) {
     if reader.holds(position, a) and reader.holds(position, b) { a == b }
   }
 }
+
+// A byte that's still saved has the value that it had, whatever has been given back meanwhile.
+pub proof fn saved_bytes_are_kept(now: Reader, earlier: Reader) {
+  require now.is_stable_since(earlier)
+  claim every position: Size, byte: u8 {
+    if earlier.holds(position, byte) and now.is_saved(position) { now.holds(position, byte) }
+  } by {
+    held_byte_is_saved(earlier)
+    scratch.saved_byte_has_a_value(now.scratch, position)
+  }
+}
+
+proof fn number_is_kept(now: Reader, earlier: Reader, part: Message, field: Field, value: u64) {
+  require now.is_stable_since(earlier), earlier.holds_number(part, field, value)
+  require part.size() == field.size()
+  require every position: Size {
+    if part.positions().has(position) and now.has_used(position) { now.is_saved(position) }
+  }
+
+  claim now.holds_number(part, field, value)
+
+  message_is_in_request(part)
+  held_byte_is_saved(earlier)
+  saved_bytes_are_kept(now, earlier)
+  prove every at in 0..part.size() {
+    every byte: u8 {
+      if earlier.holds(part.position_of(at), byte) { now.holds(part.position_of(at), byte) }
+    }
+  }
+}
+
+// A link in a message that's been read still has its numbers, unless it can't be followed.
+pub proof fn link_is_kept_or_refused(
+  now: Reader,
+  earlier: Reader,
+  record: Message,
+  link: Link,
+  base: View,
+  offset: u64,
+  count: u64,
+) {
+  require now.is_stable_since(earlier), earlier.holds_link(record, link, offset, count)
+  claim now.holds_link(record, link, offset, count)
+    or now.refusal_of_link(record, link, base) is not none
+
+  if now.refusal_of_link(record, link, base) is none {
+    if record.bytes_of(link.offset) is some(part) {
+      number_is_kept(now, earlier, part, link.offset, offset)
+    }
+
+    if record.bytes_of(link.count) is some(part) {
+      number_is_kept(now, earlier, part, link.count, count)
+    }
+  }
+}
+
+pub proof fn reads_agree(now: Reader, earlier: Reader, start: Size, bytes: [u8]) {
+  require now.is_stable_since(earlier), earlier.holds_all(start, bytes)
+  claim now.agrees_with(start, bytes)
+
+  held_byte_is_saved(now)
+  saved_bytes_are_kept(now, earlier)
+}

@@ -2,6 +2,15 @@
 
 part of scratch
 
+pub proof fn saved_byte_has_a_value(scratch: Scratch, position: Size) {
+  claim scratch.is_saved(position) == any byte: u8 { scratch.holds(position, byte) }
+
+  if scratch.is_saved(position) {
+    rank = scratch.saved.first_gap(Span { start: position, end: position + 1 }).rank - 1
+    prove scratch.holds(position, scratch.bytes[rank])
+  }
+}
+
 // A byte that was already saved can't have gained a second value.
 proof fn old_byte_is_unchanged(now: Scratch, earlier: Scratch, position: Size, byte: u8) {
   require now.keeps_bytes_of(earlier)
