@@ -512,12 +512,16 @@ pub fn Reader.give_back(edit self, view: View) fails Error uses nothing {
     @used().bytes == (old self).used().bytes - (old self).saved_in(view)
   }
 
+  // No limit refuses an empty view, or one that touches a byte that's gone.
+  claim if @accepts(view) and (view.size() == 0 or (old self).touches_gone(view)) { succeeds }
+
   // It's still the same request, and no byte that was used is forgotten, so none is fetched again.
   claim @request == old @request and @is_open == old @is_open
   claim every position: Size {
     if (old self).has_used(position) { @has_used(position) }
   }
 
+  proof scratch.gone_span_is_taken(@scratch, view.span)
   @scratch.give_back(@span_of(view))
 }
 
@@ -623,6 +627,9 @@ pub spec fn Reader.refusal_to_give_back(self, view: View) -> Error? {
   if @accepts(view) { @scratch.refusal_to_give_back(view.span) } else { :wrong_request }
 }
 
+// Whether a byte in a view, or next to it, has been streamed unsaved or given back.
+pub spec fn Reader.touches_gone(self, view: View) -> Bool { @scratch.touches_gone(view.span) }
+
 // How many of a view's bytes are saved.
 pub spec fn Reader.saved_in(self, view: View) -> Int { @scratch.saved_in(view.span) }
 
@@ -700,6 +707,13 @@ pub spec fn Reader.has_streamed(self, earlier: Reader, view: View) -> Bool {
 // A view counts as a payload, none of it is saved, and every other byte is as it was.
 pub spec fn Reader.has_given_back(self, earlier: Reader, view: View) -> Bool {
   @scratch.has_given_back(earlier.scratch, view.span)
+}
+
+// Nothing is saved, and just this span is gone.
+internal spec fn Reader.has_walked(self, span: Span) -> Bool {
+  every position: Size {
+    not @is_saved(position) and @has_used(position) == span.has(position)
+  }
 }
 
 pub spec fn Reader.has_same_payloads_as(self, earlier: Reader) -> Bool {

@@ -411,6 +411,10 @@ spec fn Scratch.has_lost_any(self, span: Span) -> Bool {
   any position in span.start..span.end { @is_gone(position) }
 }
 
+pub spec fn Scratch.touches_gone(self, span: Span) -> Bool {
+  any position in span.start - 1..span.end + 1 { @is_gone(position) }
+}
+
 // Why a span can't be saved, if it can't.
 pub spec fn Scratch.refusal_to_save(self, span: Span) -> Error? {
   if @has_lost_any(span) { return :already_streamed }

@@ -190,3 +190,41 @@ pub proof fn reads_agree(now: Reader, earlier: Reader, start: Size, bytes: [u8])
   held_byte_is_saved(now)
   saved_bytes_are_kept(now, earlier)
 }
+
+pub proof fn given_back_view_stays_gone(now: Reader, earlier: Reader, view: View) {
+  require now.is_stable_since(earlier)
+  require every position in view.start()..view.end() {
+    earlier.has_used(position) and not earlier.is_saved(position)
+  }
+
+  claim now.saved_in(view) == 0 and (view.size() == 0 or now.touches_gone(view))
+
+  held_byte_is_saved(earlier)
+  prove every position in view.start()..view.end() { not now.is_saved(position) } by {
+    scratch.saved_byte_has_a_value(now.scratch, position)
+  }
+
+  prove view.size() == 0 or now.has_used(view.start())
+}
+
+// A record that holds all that's saved can be given back, if it comes first or next to the others.
+internal proof fn next_record_is_taken(
+  now: Reader,
+  earlier: Reader,
+  limits: Limits,
+  walked: Span,
+  record: View,
+) {
+  require now.has_limits(limits), limits.payloads > 0, now.accepts(record)
+  require earlier.has_walked(walked), now.has_same_payloads_as(earlier)
+  require walked.is_empty() or walked.end == record.start() or walked.start == record.end()
+  require every position: Size { record.span.has(position) or not now.is_saved(position) }
+  claim now.refusal_to_give_back(record) is none
+
+  if walked.is_empty() {
+    scratch.first_span_is_taken(now.scratch, earlier.scratch, limits, record.span)
+  } else {
+    prove earlier.has_used(walked.start) and earlier.has_used(walked.end - 1)
+    scratch.gone_span_is_taken(now.scratch, record.span)
+  }
+}

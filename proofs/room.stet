@@ -16,6 +16,28 @@ pub proof fn small_span_is_taken(scratch: Scratch, limits: Limits, span: Span) {
   ranges.count_with_span(scratch.streamed, span)
 }
 
+// A span that touches what's gone shares its entry, and can't cut a saved range in two.
+pub proof fn gone_span_is_taken(scratch: Scratch, span: Span) {
+  claim if span.is_empty() or scratch.touches_gone(span) {
+    scratch.refusal_to_give_back(span) is none
+  }
+
+  ranges.count_without_span(scratch.saved, span)
+  ranges.count_with_span(scratch.streamed, span)
+}
+
+// The first span to be given back takes one entry, and cuts no range if none goes on past it.
+pub proof fn first_span_is_taken(scratch: Scratch, earlier: Scratch, limits: Limits, span: Span) {
+  require scratch.has_limits(limits), limits.payloads > 0, scratch.has_same_payloads_as(earlier)
+  require every position: Size { not earlier.has_used(position) }
+  require not scratch.is_saved(span.end)
+  claim scratch.refusal_to_give_back(span) is none
+
+  ranges.totals(scratch.streamed)
+  ranges.count_without_span(scratch.saved, span)
+  ranges.count_with_span(scratch.streamed, span)
+}
+
 pub proof fn saving_uses_little(now: Scratch, earlier: Scratch, span: Span) {
   require now.has_saved(earlier, span)
   claim now.used().bytes <= earlier.used().bytes + span.size()
