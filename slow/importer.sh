@@ -78,6 +78,16 @@ fn join_twice(reader: Reader, piece: View, edit room: Room) {
   reader.join([piece, piece], edit room)
 }
 
+fn finish_header(edit reader: Reader, request: View) -> u8 {
+  claim never panics
+  claim readonce.has_fetched_no_byte_twice()
+  claim reader.is_stable_since(old reader)
+
+  kind = reader.u8(request, 0)
+  reader.give_back(request.part(0, 2))
+  reader.u8(request, kind)
+}
+
 fn checked_name(edit reader: Reader, request: View) -> View? {
   claim if succeeds and result is some(name) { name.size() <= 4 and request.contains(name) }
 
@@ -90,6 +100,7 @@ fn main() {
   with Memory = Zeros {} {
     for operation in 0..12 { handle(edit reader, reader.begin(0, 8), operation) }
     _ = checked_name(edit reader, reader.begin(0, 32))
+    _ = finish_header(edit reader, reader.begin(0, 32)) catch _ { 0 }
     for operation in 0..14 {
       request = reader.begin(0, 8)
       join_twice(reader, request, edit room)
