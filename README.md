@@ -45,7 +45,8 @@ fn main() {
 | `reader.save(view)` | Saves a whole record now, which is quicker than a field at a time. |
 | `reader.stream(payload, edit buffer, sink)` | Passes a payload to `sink` in chunks, without saving it. |
 | `reader.stream_into(payload, edit destination)` | Copies a payload straight to where it's going. |
-| `reader.used()` | Says how much of each limit the request has used. |
+| `reader.give_back(view)` | Frees the room of a record that you've finished with. |
+| `reader.used()` | Says how much of each limit the request is using. |
 
 A call fails with `:out_of_bounds`, `:out_of_scratch(limit)`, `:already_streamed`, `:too_large` or `:wrong_request`. **Read fields before you stream,** since a byte that was streamed without being saved can't be had again.
 
@@ -54,6 +55,47 @@ A call fails with `:out_of_bounds`, `:out_of_scratch(limit)`, `:already_streamed
 A call that's refused fetches nothing and changes nothing, with two exceptions:
 - `begin` ends the last request even if it's refused. Until one succeeds, no request is open, so every view is refused and `used` gives zeros.
 - A link that leads outside its base fails with `:out_of_bounds` after its fields have been read. They stay saved, since they can't be fetched again.
+
+## Walking a batch
+What you read keeps its room until the request ends, or until you give it back. To handle any number of records with the default limits, give each one back whole before you go on to the next, forward or backward.
+
+```stet
+import local/readonce { Memory, Reader }
+import local/readonce/simulated { Client }
+
+// A request is a batch of records. Each starts with a byte that gives the size of the rest, which
+// starts with an amount.
+fn add_up(edit reader: Reader, at: Int, size: Int) -> i128 {
+  var rest = reader.begin(at, size), total: i128 = 0
+  while rest.size() > 0 {
+    record = rest.part(0, 1 + Int(reader.u8(rest, 0)))
+    total += reader.be16(record, 1)
+    reader.give_back(record)
+    rest = rest.rest(record.size())
+  }
+
+  total
+}
+
+fn main() {
+  var reader = Reader.new()
+  sent = concat([[u8(6), 0, 3], "note"]).repeat(100_000)
+  with Memory = Client(sent, :inverts) {
+    Console.print("{add_up(edit reader, 0, sent.size)}")  // Prints "300000".
+  }
+}
+```
+
+`give_back` takes any view of the open request, and fetches nothing. It frees just the saved bytes inside the view, and `used().bytes` drops by that many. For a message, give back its pieces.
+
+**Read and stream all that you need of a view before you give it back.** For the rest of the request, a call that needs any of its bytes fails with `:already_streamed`, even if that byte was never read. That includes a byte that it shares with another record, or that a later link points to. Views and messages can still be narrowed, and a link that you've followed keeps its result.
+
+| Limit | How giving back counts |
+|-|-|
+| `Limits.ranges` | Ranges inside the view are freed. Cutting one in two needs one more, or else fails with `:out_of_scratch(:ranges)`. |
+| `Limits.payloads` | The view counts as a payload, even if none of it is saved, or else fails with `:out_of_scratch(:payloads)`. Views and payloads that touch count as one. |
+
+If both apply, the failure names the ranges. So a whole walk takes one payload, and leaves 15 of the default 16 for streaming. Give back padding and the records that you skip too, since each gap costs another. No limit refuses an empty view, or one that has or touches a byte that's been given back.
 
 ## Messages in several pieces
 A client may send a message as a list of buffers, and cut it anywhere, even inside a number. Join their views into one `Message`, whose bytes are the pieces' bytes, end to end. Pieces may be empty, lie in any order, touch, overlap or repeat.
@@ -121,14 +163,16 @@ demo/ is an upload service, beside a careless one that the client fools. Build i
 ## What's proved
 These hold for any bytes that the client supplies, and any series of calls, including calls that fail. The laws about whole requests are in proved.stet, and each call's own claims are in readonce.stet and messages.stet.
 - **Once.** No byte is fetched twice in a request, and none is fetched from outside it.
-- **Stable.** Each byte that you read was fetched from its place during this request, and keeps that value until the next one. So two reads agree about the bytes that they share, and no request sees another's.
+- **Stable.** Each byte that you read was fetched from its place during this request, and keeps that value until the next one, or until you give it back, after which it's refused. So two reads agree about the bytes that they share, and no request sees another's.
 - **Streams.** `stream` passes on its whole payload in order, unless the sink fails, and `stream_into` copies all of it and writes nothing past it. Each byte is the saved one if there is one, and otherwise is just what was fetched.
 - **In bounds.** `part` and `rest` succeed exactly when they stay inside their view. A number lies inside its record. `follow` stays inside its base, and uses the same offset and count that any earlier read of those fields gave.
 - **Only what you ask for.** A call fetches only bytes of the view, the number or the link's two fields that it's given.
 - **Old views.** Each of the Reader's calls refuses a view once `begin` has been called again, whether or not that succeeded, and for the next 2^64 - 1 requests. After any `begin`, `used` gives zeros.
-- **No needless refusal.** A read or a stream is refused exactly when it's out of bounds, has the wrong request's view, needs a byte that was streamed, or wouldn't fit the limits or its destination, and its failure says which. The same goes for a link's two fields, taken as one read, and once they're read `follow` fails only if the link leads outside its base. In particular, you can always save fields whose sizes and number are within the limits, and then stream a payload if the limits allow one. `used` gives the true counts.
+- **No needless refusal.** A read or a stream is refused exactly when it's out of bounds, has the wrong request's view, needs a byte that was streamed or given back, or wouldn't fit the limits or its destination, and its failure says which. The same goes for a link's two fields, taken as one read, and once they're read `follow` fails only if the link leads outside its base. In particular, you can always save fields whose sizes and number are within the limits, and then stream a payload if the limits allow one. `used` gives the true counts.
 - **Clean failure.** A call that the Reader refuses has fetched nothing and changed neither the Reader nor your buffer, except that `begin` has ended the last request, and a link that leads outside its base has had both of its fields saved. A call that runs out of scratch space is never an exception.
-- **No crash.** Narrowing a view never panics. Beginning a request, reading it and streaming it never panic, hang or allocate.
+- **No crash.** Narrowing a view never panics. Beginning a request, reading it, streaming it and giving it back never panic, hang or allocate.
+- **Giving back.** It fetches nothing, frees exactly the view's saved bytes, and leaves every other saved byte with its value. It's refused exactly when the view is the wrong request's or a limit would be passed, as described above. Giving back the same view again succeeds and frees nothing, whatever calls come between.
+- **Batches.** In a new request, you can save fields of any number of records that lie end to end, forward or backward, giving each back before the next. No call is refused, if each record's fields would fit the limits by themselves and the limits allow one payload. Reading a number is refused just when saving it would be.
 
 For messages, these are proved too. **Once**, **Stable**, **Old views** and **Clean failure** hold for any mix of calls on views and messages, however the pieces overlap, and even for a message that's empty.
 - **End to end.** A message is its pieces' bytes, in the order given, and `part` and `rest` succeed exactly when they stay inside it. Joining fetches nothing, leaves the Reader alone, and is refused exactly as described above, with its room unchanged.
@@ -136,7 +180,7 @@ For messages, these are proved too. **Once**, **Stable**, **Old views** and **Cl
 - **Streams.** `stream_message` passes on its whole payload in order, unless the sink fails, and each chunk but the last fills the buffer. All of the payload counts as streamed either way. Each byte that's streamed is the saved one if there is one, and otherwise is just what was fetched.
 - **Links.** A link's fields are saved both or neither. Its result is the part of its base that the saved values point to, and once they're saved it only fails if that's outside the base.
 - **Only what you ask for.** A call fetches only bytes of the message, the number or the link's two fields that it's given, and none from between the pieces.
-- **Whole or not at all.** A call is refused exactly when it's out of bounds, has the wrong request's message, doesn't fit its destination, needs a byte that was streamed or would stream one twice, or would pass a limit once all of it is done. Its failure is the first of those that applies, except that a link's request is checked before its bounds.
+- **Whole or not at all.** A call is refused exactly when it's out of bounds, has the wrong request's message, doesn't fit its destination, needs a byte that was streamed or given back, would stream one twice, or would pass a limit once all of it is done. Its failure is the first of those that applies, except that a link's request is checked before its bounds.
 - **No crash.** Joining, narrowing, reading and streaming a message never panic, hang or allocate.
 
 The proofs stop here:
@@ -163,6 +207,7 @@ These are the best times of bench/main.stet on one x86-64 core, from a build by 
 | Reading a saved field again | 3 ns |
 | Following 32 links, and reading what they point to | 1.6 µs, or 0.7 µs if their table is saved first |
 | Following a link whose fields are saved | 7 ns, or 12 ns if the scratch space is nearly full |
+| Reading two fields of a record in a batch, and giving it back | 21 ns |
 | Copying a whole request of 64 KiB, for comparison | 0.8 µs |
 | Streaming 256 MiB | 9 ms, the same as a plain copy |
 | Joining and streaming 256 shuffled pieces of 4 KiB | 26 µs, beside 13 µs for a plain copy of 1 MiB |
@@ -170,5 +215,7 @@ These are the best times of bench/main.stet on one x86-64 core, from a build by 
 | Reading a message's saved field again | 40 ns, or 170 ns if it crosses pieces |
 
 A first read below bytes that are already saved has to move them, so a request's worst case grows with the square of its limits. Filling 4 KiB backward a byte at a time takes 0.1 ms, and filling 64 KiB in random order, with no limit on ranges, about 0.2 s. The client's offsets choose that order, and with limits of 16 MiB and 65,536 ranges it can cost 10 s. So keep the limits near what your requests need, and stream what's large.
+
+Giving back moves the saved bytes and ranges above its view, so its worst case is alike. Saving 4 KiB and giving it back from the front, 16 bytes at a time, takes 8 µs. With limits of 16 MiB and 65,536 payloads, doing that in 65,536 steps takes 7 s, and one view that covers 65,536 separate payloads takes 2 s. A walk that saves one record at a time has nothing to move: 200 million records took under 5 s.
 
 Joining n pieces sorts them, so that and a call on all of them each take time that grows as n log n. Together they cost about 50 ns a piece at 256 pieces, and 75 ns at 65,536. Each new range or payload also moves those above it, as for a view. A call that touches at most 16 pieces, as a number or a link always does, takes log n. One that touches more looks at all n, even on a narrow part: saving a message of 65,536 pieces in parts of 17 takes 2 s, and of 1,024 pieces 0.4 ms. So keep your room near what your requests need too.
