@@ -521,7 +521,6 @@ pub fn Reader.give_back(edit self, view: View) fails Error uses nothing {
     if (old self).has_used(position) { @has_used(position) }
   }
 
-  proof scratch.gone_span_is_taken(@scratch, view.span)
   @scratch.give_back(@span_of(view))
 }
 

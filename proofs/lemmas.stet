@@ -134,7 +134,6 @@ pub proof fn saved_bytes_are_kept(now: Reader, earlier: Reader) {
   claim every position: Size, byte: u8 {
     if earlier.holds(position, byte) and now.is_saved(position) { now.holds(position, byte) }
   } by {
-    held_byte_is_saved(earlier)
     scratch.saved_byte_has_a_value(now.scratch, position)
   }
 }
@@ -149,7 +148,6 @@ proof fn number_is_kept(now: Reader, earlier: Reader, part: Message, field: Fiel
   claim now.holds_number(part, field, value)
 
   message_is_in_request(part)
-  held_byte_is_saved(earlier)
   saved_bytes_are_kept(now, earlier)
   prove every at in 0..part.size() {
     every byte: u8 {
@@ -186,9 +184,6 @@ pub proof fn link_is_kept_or_refused(
 pub proof fn reads_agree(now: Reader, earlier: Reader, start: Size, bytes: [u8]) {
   require now.is_stable_since(earlier), earlier.holds_all(start, bytes)
   claim now.agrees_with(start, bytes)
-
-  held_byte_is_saved(now)
-  saved_bytes_are_kept(now, earlier)
 }
 
 pub proof fn given_back_view_stays_gone(now: Reader, earlier: Reader, view: View) {
@@ -203,8 +198,6 @@ pub proof fn given_back_view_stays_gone(now: Reader, earlier: Reader, view: View
   prove every position in view.start()..view.end() { not now.is_saved(position) } by {
     scratch.saved_byte_has_a_value(now.scratch, position)
   }
-
-  prove view.size() == 0 or now.has_used(view.start())
 }
 
 // A record that holds all that's saved can be given back, if it comes first or next to the others.
@@ -224,7 +217,6 @@ internal proof fn next_record_is_taken(
   if walked.is_empty() {
     scratch.first_span_is_taken(now.scratch, earlier.scratch, limits, record.span)
   } else {
-    prove earlier.has_used(walked.start) and earlier.has_used(walked.end - 1)
     scratch.gone_span_is_taken(now.scratch, record.span)
   }
 }

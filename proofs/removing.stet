@@ -45,26 +45,6 @@ spec fn RangeSet.is_cut_from(
     }
 }
 
-proof fn position_is_kept(
-  now: RangeSet,
-  earlier: RangeSet,
-  span: Span,
-  freed: Span,
-  below: Int,
-  above: Int,
-  position: Size,
-) {
-  require now.is_cut_from(earlier, span, freed, below, above)
-  claim now.has(position) == (earlier.has(position) and not span.has(position))
-  claim now.has_closed_up(earlier, span, freed, position)
-
-  index = earlier.first_ending_after(position)
-  if earlier.has(position) and not span.has(position) {
-    moved = now.ranges[if position < span.start { index } else { index - above + below }]
-    prove moved.start <= position < moved.end
-  }
-}
-
 proof fn other_positions_are_kept(
   now: RangeSet,
   earlier: RangeSet,
@@ -77,8 +57,6 @@ proof fn other_positions_are_kept(
   claim every position: Size {
     now.has(position) == (earlier.has(position) and not span.has(position))
       and now.has_closed_up(earlier, span, freed, position)
-  } by {
-    position_is_kept(now, earlier, span, freed, below, above, position)
   }
 }
 

@@ -33,7 +33,6 @@ pub proof fn first_span_is_taken(scratch: Scratch, earlier: Scratch, limits: Lim
   require not scratch.is_saved(span.end)
   claim scratch.refusal_to_give_back(span) is none
 
-  ranges.totals(scratch.streamed)
   ranges.count_without_span(scratch.saved, span)
   ranges.count_with_span(scratch.streamed, span)
 }

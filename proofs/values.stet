@@ -60,7 +60,6 @@ proof fn moved_byte_is_unchanged(
 
   if now.is_saved(position) {
     rank = earlier.saved.first_gap(Span { start: position, end: position + 1 }).rank - 1
-    prove earlier.holds(position, earlier.bytes[rank])
     prove now.holds(position, earlier.bytes[rank])
   }
 }
