@@ -257,17 +257,15 @@ pub fn read_then_join(
   reader.join(pieces, edit room)
   proof readonce.message_is_kept_or_refused(reader, before, room.message())
   reader.read_message(room.message(), edit buffer)
-  prove room.message().has_at(at, pieces[index])
-  prove every position in max(field.start(), pieces[index].start())..min(
-    field.end(),
-    pieces[index].end(),
-  ) {
+
+  spec piece = pieces[index]
+  prove every position in max(field.start(), piece.start())..min(field.end(), piece.end()) {
     reader.holds(position, earlier[position - field.start()])
   } by {
-    prove room.message().position_of(at + (position - pieces[index].start())) == position
+    prove room.message().position_of(at + (position - piece.start())) == position
   }
 
-  prove reader.holds_all(pieces[index].start(), buffer[at..at + pieces[index].size()])
+  prove reader.holds_all(piece.start(), buffer[at..at + piece.size()])
   earlier
 }
 
