@@ -95,7 +95,7 @@ fn main() {
 | `Limits.ranges` | Ranges inside the view are freed. Cutting one in two needs one more, or else fails with `:out_of_scratch(:ranges)`. |
 | `Limits.payloads` | The view counts as a payload, even if none of it is saved, or else fails with `:out_of_scratch(:payloads)`. Views and payloads that touch count as one. |
 
-If both apply, the failure names the ranges. So a whole walk takes one payload, and leaves 15 of the default 16 for streaming. Give back padding and the records that you skip too, since each gap costs another. No limit refuses an empty view, or one that has or touches a byte that's been given back.
+If both apply, the failure names the ranges. Records that lie end to end touch, so a whole walk takes one payload, and leaves 15 of the default 16 for streaming. Give back padding and the records that you skip too, since each gap costs another. No limit refuses an empty view, or one that has or touches a byte that's been given back.
 
 ## Messages in several pieces
 A client may send a message as a list of buffers, and cut it anywhere, even inside a number. Join their views into one `Message`, whose bytes are the pieces' bytes, end to end. Pieces may be empty, lie in any order, touch, overlap or repeat.
