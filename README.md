@@ -168,11 +168,12 @@ These hold for any bytes that the client supplies, and any series of calls, incl
 - **In bounds.** `part` and `rest` succeed exactly when they stay inside their view. A number lies inside its record. `follow` stays inside its base, and uses the same offset and count that any earlier read of those fields gave.
 - **Only what you ask for.** A call fetches only bytes of the view, the number or the link's two fields that it's given.
 - **Old views.** Each of the Reader's calls refuses a view once `begin` has been called again, whether or not that succeeded, and for the next 2^64 - 1 requests. After any `begin`, `used` gives zeros.
-- **No needless refusal.** A read or a stream is refused exactly when it's out of bounds, has the wrong request's view, needs a byte that was streamed or given back, or wouldn't fit the limits or its destination, and its failure says which. The same goes for a link's two fields, taken as one read, and once they're read `follow` fails only if the link leads outside its base. In particular, you can always save fields whose sizes and number are within the limits, and then stream a payload if the limits allow one. `used` gives the true counts.
-- **Clean failure.** A call that the Reader refuses has fetched nothing and changed neither the Reader nor your buffer, except that `begin` has ended the last request, and a link that leads outside its base has had both of its fields saved. A call that runs out of scratch space is never an exception.
+- **No needless refusal.** A read or a stream is refused exactly when it's out of bounds, has the wrong request's view, needs a byte that was streamed or given back, or wouldn't fit the limits or its destination, and its failure says which. The same goes for a link's two fields, taken as one read, and once they're read `follow` fails only if the link leads outside its base. `used` gives the true counts.
+- **What fits is served.** You can save fields whose total size and number are within the limits, and then stream a payload if the limits allow one.
+- **Clean failure.** A call that the Reader refuses has fetched nothing and changed neither the Reader nor your buffer. That includes every call that runs out of scratch space. There are two exceptions: `begin` has ended the last request, and a link that leads outside its base has had both of its fields saved.
 - **No crash.** Narrowing a view never panics. Beginning a request, reading it, streaming it and giving it back never panic, hang or allocate.
-- **Giving back.** It fetches nothing, frees exactly the view's saved bytes, and leaves every other saved byte with its value. It's refused exactly when the view is the wrong request's or a limit would be passed, as described above. Giving back the same view again succeeds and frees nothing, whatever calls come between.
-- **Batches.** In a new request, you can save fields of any number of records that lie end to end, forward or backward, giving each back before the next. No call is refused, if each record's fields would fit the limits by themselves and the limits allow one payload. Reading a number is refused just when saving it would be.
+- **Giving back.** It fetches nothing, frees exactly the view's saved bytes, and leaves every other saved byte with its value. It's refused exactly when the view is the wrong request's or a limit would be passed, as described above. Giving back the same view again, at any time in that request, succeeds and frees nothing.
+- **Batches.** You can walk any number of records that lie end to end, forward or backward, saving fields of each and giving it back before the next. No call is refused, if the limits allow one payload, and each record's saved fields fit the limits after every read.
 
 For messages, these are proved too. **Once**, **Stable**, **Old views** and **Clean failure** hold for any mix of calls on views and messages, however the pieces overlap, and even for a message that's empty.
 - **End to end.** A message is its pieces' bytes, in the order given, and `part` and `rest` succeed exactly when they stay inside it. Joining fetches nothing, leaves the Reader alone, and is refused exactly as described above, with its room unchanged.
@@ -184,6 +185,8 @@ For messages, these are proved too. **Once**, **Stable**, **Old views** and **Cl
 - **No crash.** Joining, narrowing, reading and streaming a message never panic, hang or allocate.
 
 The proofs stop here:
+- **What fits is served** and **Batches** are proved for a request that does nothing else, and reads its fields with `save`. A number is refused just when saving it would be. Anything else, such as a header or an earlier payload, shares the limits and may get a later call refused, as **No needless refusal** and **Giving back** describe.
+- **No crash** covers the calls that follow a successful `begin`. While no request is open, it's proved that no view or message is accepted, and tested that the refusal doesn't crash.
 - Your provider and your closures are your own. They may panic, hang or allocate, and mustn't fetch from `Memory` themselves. Calls that take a closure are proved for the closures in this package, which include a sink that fails. If your closure fails with one of the package's errors, as `view.part` can, that isn't a refusal, and its bytes have been fetched.
 - `stream` and `stream_message` panic if their buffer is empty and their payload isn't, which is checked at run time. `Reader.new` and `Room.new` may run out of memory.
 - Each Reader keeps these rules by itself. Another Reader's view or message may be taken for one of its own, though it can't lead outside the request. So keep one Reader for all of a client's requests, since a new one may accept an old view.
