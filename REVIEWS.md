@@ -37,3 +37,33 @@ All of it ran in a separate project that imports the package, and none of it is 
 - Messages of 1,048,576 pieces that were ascending, descending, identical, overlapping, interleaved or mostly empty. None took over 0.6 s.
 - Copying a Reader, using it inside its own closure, and reusing a room whose message is still needed. The compiler refuses each.
 - README.md's three examples, the demo and the benchmark.
+
+## 2027-01-09, of 3a082d7
+A second look at the same code, where the first didn't go: other targets, providers in other languages, and the times of requests that give nothing back. I found one more bug of speed, and no wrong answer, second fetch or panic. The bug above is still open.
+
+### Bug: names that are laid out last to first take 100 s, where README.md warns of 10 s
+**Input.** A request of 14.4 MB has a table of 600,000 links (an le32 offset and an le32 count), and then their names, of 16 bytes each. The client wrote the names from the end of its buffer down, so the first link points to the highest. `Limits.bytes` is 16 MiB, and the other limits are the defaults. Save the table. Then follow each link in turn, and read its name by `with_bytes`. Nothing is given back, and at most two ranges are in use.
+
+**The right answer** is a fraction of a second, as it is for the same names in the other order. README.md does say that this order is quadratic, but the cost that it gives is 10 s, for "limits of 16 MiB and 65,536 ranges". This request has the same limit on bytes and only 64 ranges, comes from an honest client, and takes ten times that. Someone who chooses limits by that figure is misled. Unlike the bug above, it needs no `give_back`, so a fix for that one should be timed on this too.
+
+**What it did.** The names were right, and it took 100 s. These times are from `stet build`, with a provider that only copies.
+
+| The names lie | Links | Time |
+|-|-:|-:|
+| First to last | 600,000 | 0.02 s |
+| Last to first | 600,000 | 100 s |
+| Last to first | 100,000 | 1.5 s |
+| Last to first, and the whole request is saved first | 600,000 | 0.02 s |
+
+### For the owner to decide
+1. **An importer can't provide `Memory` from C as hosts/ does.** README.md points to hosts/race.c for real shared memory. After its `stet add`, an export like the one in hosts/service.stet fails to build with `no-provider`, since no host may provide the port of a package that isn't trusted. It builds if the service declares a port of its own and forwards `Memory` to that, or marks the package `trusted`. README.md mentions neither, and test/hosts.sh builds inside the package, where the rule doesn't apply.
+2. **Streaming a message in two calls is far slower than in one.** Cut a request into pieces of 16 bytes, shuffle and join them, and raise `Limits.payloads` to match. With 1,048,576 pieces, `stream_message_into` takes 0.3 s for all of it, and 60 s for its two halves. With 65,536, that's 0.02 s and 0.15 s. README.md says that each new payload moves those above it, but gives no time for that.
+3. **The simulated client doesn't know where a request ends.** Read a byte, `write` a new value there, begin again and read it. Both reads are right, but `bytes_fetched_again` is 1, and `as_seen` has the old value. So a test that reuses a buffer blames a correct service.
+
+### What I tried
+All of it ran in a separate project that imports the package, and none of it is committed.
+- 257,223 random calls against a model of my own, through libraries built for JavaScript, Wasm and Python. They mixed views, links, messages, failing sinks and giving back. With the host as the provider, every answer, failure, `used` and fetched position agreed. The answers also agreed for requests at the end of 2^56 bytes, and in JavaScript and Wasm for those that straddle 2^31, 2^32, 2^53 and 2^55.
+- A provider that throws below a saved field, in all three, and one that returns too few bytes, in Python. The Reader's handle is closed, so bytes that were half moved can't be read. A Python provider that calls its own Reader is refused, and the outer read is right.
+- Four Python threads on one Reader, over bytes that change at every fetch. Each byte was fetched once, and all of their reads agreed.
+- Copying a Reader through `Frozen` or `List.filled`, editing it from a task, forging or decoding a view, keeping `with_bytes`'s slice, writing to a stream's buffer from its sink, and using the private scratch module. The compiler refuses each.
+- A sink that sleeps, a message of 65,536 pieces whose links lie after them (0.7 s to read), and the scrambling client with extreme seeds and 0 to 2 bytes.
