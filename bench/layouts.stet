@@ -1,0 +1,108 @@
+// Serves large requests whose layout the client chose. It fails if one gets a wrong answer, or
+// takes over a second of CPU time. Only a built program shows that, so test/layouts.sh runs this.
+
+import readonce { Limits, Memory, Reader }
+import tasks
+
+// Memory that only copies, and counts the bytes that it has copied.
+type Counting { bytes: List<u8>, fetched: Int = 0 }
+
+Counting is Memory {
+  fn size(self) -> Size { @bytes.size }
+
+  fn fetch(edit self, at: Size, edit into: [u8]) {
+    into.copy_from(@bytes[at..at + into.size])
+    @fetched += into.size
+  }
+}
+
+// Each byte is its offset modulo 256.
+fn counting_up(size: Size) -> List<u8> { List.filled_by(size, at => u8.wrap(at)) }
+
+type Direction = forward | backward
+
+// Which of `count` items comes at this step.
+fn Direction.index(self, step: Int, count: Int) -> Int {
+  match self {
+    :forward => step
+    :backward => count - 1 - step
+  }
+}
+
+fn check(is_right: Bool) {
+  if not is_right { panic("a request got a wrong answer") }
+}
+
+// Prints how long a request took, and returns whether it was served in time.
+fn is_quick<E: Copy>(name: Str, serve: fn() fails E) -> Bool {
+  start = Clock.monotonic()
+  tasks.isolated(limits: tasks.Limits { cpu: :total(1s) }, serve) catch tasks.StopReport(report) {
+    Console.print("FAILED  {name}: {report}")
+    return false
+  }
+
+  Console.print("{"{(Clock.monotonic() - start).ms()}".pad_start(3)} ms  {name}")
+  true
+}
+
+// A million records each name a byte of a table of 2 MiB, which stays saved.
+fn walk_beside_table(direction: Direction, is_table_first: Bool) {
+  count = 1_000_000
+  table_size = 2_097_152
+  var memory = Counting { bytes: counting_up(16 * count + table_size) }
+  var reader = Reader.new(Limits { bytes: table_size + 16 })
+  with Memory = edit memory {
+    request = reader.begin(0, Memory.size())
+    shared = request.part(if is_table_first { 0 } else { 16 * count }, table_size)
+    records = request.part(if is_table_first { table_size } else { 0 }, 16 * count)
+    reader.save(shared)
+    for step in 0..count {
+      index = direction.index(step, count)
+      record = records.part(16 * index, 16)
+      (id, offset) = (reader.be32(record, 0), reader.be16(record, 8))
+      byte = reader.u8(shared, offset)
+      check(byte == offset % 256)
+      if index == count - 1 { check((id, offset, byte) == (0xf0f1f2f3, 0xf8f9, 249)) }
+      reader.give_back(record)
+    }
+  }
+
+  check(reader.used() == Limits { bytes: table_size, ranges: 1, payloads: 1 })
+  check(memory.fetched == 8_097_152)
+}
+
+// A batch of 16 MiB is saved whole before it's walked.
+fn walk_saved_batch() {
+  count = 1_048_576
+  var memory = Counting { bytes: counting_up(16 * count) }
+  var reader = Reader.new(Limits { bytes: 16_777_216 })
+  with Memory = edit memory {
+    request = reader.begin(0, Memory.size())
+    reader.save(request)
+    for index in 0..count {
+      record = request.part(16 * index, 16)
+      id = reader.be32(record, 0)
+      reader.give_back(record)
+      if index == 0 { check(id == 0x00010203) }
+      if index == count / 2 - 1 { check(reader.used().bytes == 8_388_608) }
+      if index == count - 1 { check(id == 0xf0f1f2f3) }
+    }
+  }
+
+  check(reader.used().bytes == 0 and memory.fetched == 16_777_216)
+}
+
+fn main() -> u8 {
+  var results = List<Bool>()
+  for direction in Direction.all {
+    for is_table_first in [false, true] {
+      side = if is_table_first { "above" } else { "below" }
+      results.push(is_quick("a walk {direction.name}, {side} its table", () => {
+        walk_beside_table(direction, is_table_first)
+      }))
+    }
+  }
+
+  results.push(is_quick("a walk forward through a saved batch", () => walk_saved_batch()))
+  u8(results.has(false))
+}
