@@ -1,7 +1,7 @@
 // Serves large requests whose layout the client chose. It fails if one gets a wrong answer, or
 // takes over a second of CPU time. Only a built program shows that, so test/layouts.sh runs this.
 
-import readonce { Limits, Memory, Reader }
+import readonce { Limits, Link, Memory, Reader }
 import tasks
 
 // Memory that only copies, and counts the bytes that it has copied.
@@ -92,6 +92,38 @@ fn walk_saved_batch() {
   check(reader.used().bytes == 0 and memory.fetched == 16_777_216)
 }
 
+const name_link = Link { offset: :le32(0), count: :le32(4) }
+
+// A table of 600,000 links is followed by their names, from the last to the first.
+fn read_names_last_to_first() {
+  count = 600_000
+  var sent = List<u8>()
+  for index in 0..count {
+    sent.put_le32(u32(14_399_984 - 16 * index))
+    sent.put_le32(16)
+  }
+
+  sent.extend(counting_up(14_400_000)[8 * count..])
+  var memory = Counting { bytes: sent }, reader = Reader.new(Limits { bytes: 16_777_216 })
+  with Memory = edit memory {
+    request = reader.begin(0, Memory.size())
+    links = request.part(0, 8 * count)
+    reader.save(links)
+    for index in 0..count {
+      name = reader.follow(links.part(8 * index, 8), name_link, request)
+      reader.with_bytes(name, bytes => {
+        if index == 0 { check(bytes == counting_up(256)[240..]) }
+        if index == count - 1 { check(bytes == counting_up(16)) }
+      })
+    }
+
+    check(reader.used() == Limits { bytes: 14_400_000, ranges: 1, payloads: 0 })
+    check(reader.with_bytes(request, bytes => bytes == sent))
+  }
+
+  check(memory.fetched == 14_400_000)
+}
+
 fn main() -> u8 {
   var results = List<Bool>()
   for direction in Direction.all {
@@ -104,5 +136,6 @@ fn main() -> u8 {
   }
 
   results.push(is_quick("a walk forward through a saved batch", () => walk_saved_batch()))
+  results.push(is_quick("names from last to first", () => read_names_last_to_first()))
   u8(results.has(false))
 }
