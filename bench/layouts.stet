@@ -1,7 +1,8 @@
 // Serves large requests whose layout the client chose. It fails if one gets a wrong answer, or
 // takes over a second of CPU time. Only a built program shows that, so test/layouts.sh runs this.
 
-import readonce { Limits, Link, Memory, Reader }
+import random
+import readonce { Limits, Link, Memory, Reader, View }
 import tasks
 
 // Memory that only copies, and counts the bytes that it has copied.
@@ -124,6 +125,99 @@ fn read_names_last_to_first() {
   check(memory.fetched == 14_400_000)
 }
 
+// What a service does with each item, once it has read the item's entry in the table.
+type Job =
+  // Reads two fields and gives the item back.
+  | walk
+  // The same, once the whole request has been saved.
+  | walk_saved
+  // Reads the item as one slice, and keeps it.
+  | names
+
+// Items that lie end to end, apart from a table that comes after the first `below` of them.
+data Layout {
+  job: Job,
+  direction: Direction,
+  item_size: Size,
+  count: Size,
+  below: Size,
+  // Where an item's two fields are, in the order that they're read.
+  fields: (Size, Size),
+  // How many bytes the limit allows beyond those that the job needs.
+  spare: Size,
+}
+
+type TablePlace = first | between | last
+
+const entry_size = 8
+
+fn Layout.draw(edit rng: random.Rng, job: Job, direction: Direction, place: TablePlace) -> Layout {
+  item_size = rng.between(8, 40)
+  count = (8 << 20) / (item_size + entry_size)
+  Layout {
+    job,
+    direction,
+    item_size,
+    count,
+    below: match place {
+      :first => 0
+      :between => rng.between(1, count - 1)
+      :last => count
+    },
+    fields: (rng.below(item_size - 3), rng.below(item_size - 3)),
+    spare: if rng.chance(0.5) { 0 } else { rng.below(1 << rng.below(25)) },
+  }
+}
+
+fn Layout.limits(self) -> Limits {
+  items = if @job is :walk { 8 } else { @item_size * @count }
+  Limits { bytes: entry_size * @count + items + @spare }
+}
+
+fn Layout.serve(self, sent: [u8]) {
+  table_at = @item_size * @below
+  table_size = entry_size * @count
+  var reader = Reader.new(@limits())
+  with Memory = Counting { bytes: sent } {
+    request = reader.begin(0, table_size + @item_size * @count)
+    entries = request.part(table_at, table_size)
+    reader.save(if @job is :walk_saved { request } else { entries })
+    for step in 0..@count {
+      index = @direction.index(step, @count)
+      entry = reader.with_bytes(entries, bytes => bytes.be64(entry_size * index))
+      check(entry == sent.be64(table_at + entry_size * index))
+
+      at = @item_size * index + if index < @below { 0 } else { table_size }
+      @serve_item(edit reader, request.part(at, @item_size), sent[at..at + @item_size])
+    }
+  }
+}
+
+fn Layout.serve_item(self, edit reader: Reader, item: View, sent: [u8]) {
+  match @job {
+    :walk | :walk_saved => {
+      for at in [@fields.0, @fields.1] { check(reader.be32(item, at) == sent.be32(at)) }
+      reader.give_back(item)
+    }
+    :names => check(reader.with_bytes(item, bytes => bytes == sent))
+  }
+}
+
+// Each job, in each direction, with its table in each place. Work that grew with the square of a
+// request's 8 MiB would take many seconds.
+fn drawn_layouts(edit rng: random.Rng) -> List<Layout> {
+  var layouts = List<Layout>()
+  for job in Job.all {
+    for direction in Direction.all {
+      for place in TablePlace.all {
+        for _ in 0..4 { layouts.push(Layout.draw(edit rng, job, direction, place)) }
+      }
+    }
+  }
+
+  layouts
+}
+
 fn main() -> u8 {
   var results = List<Bool>()
   for direction in Direction.all {
@@ -137,5 +231,12 @@ fn main() -> u8 {
 
   results.push(is_quick("a walk forward through a saved batch", () => walk_saved_batch()))
   results.push(is_quick("names from last to first", () => read_names_last_to_first()))
+
+  var rng = random.new(1)
+  sent = rng.bytes(8 << 20)
+  for layout in drawn_layouts(edit rng) {
+    results.push(is_quick("{layout}", () => layout.serve(sent)))
+  }
+
   u8(results.has(false))
 }
