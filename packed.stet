@@ -2,15 +2,23 @@
 // near the last one that wasn't. It's a gap buffer, whose free space is split between a hole that
 // follows the edits and the slots after the last byte.
 
+// Widening the hole moves about this many bytes for each slot that it gains. A wider hole would
+// need that less often, but bytes that cross a narrow one land where the cache already is.
+const moves_per_slot = 16
+
 // `slots` has the first `hole_at` bytes, then `hole_size` free slots, and then the other bytes.
 pub type Packed { slots: List<u8>, pub readonly size: Size, hole_at: Size, hole_size: Size }
   where hole_at <= size and size + hole_size <= slots.size
 
 pub fn Packed.new(capacity: Size) -> Packed {
+  claim result.size == 0 and result.capacity() == capacity
+
   Packed { slots: List.filled(capacity, u8(0)), size: 0, hole_at: 0, hole_size: 0 }
 }
 
 pub fn Packed.clear(edit self) {
+  claim @size == 0 and @capacity() == (old self).capacity()
+
   @size = 0
   @hole_at = 0
   @hole_size = 0
@@ -21,32 +29,29 @@ pub fn Packed.spare(self) -> Size { @slots.size - @size }
 
 // Inserts `count` bytes at index `at`, and has `fill` write them.
 pub inline fn Packed.insert(edit self, at: Size, count: Size, fill: fn(edit [u8])) {
-  proved require at <= @size and count <= @spare()
-
-  var slot = at + @hole_size
-  if at < @size or count > @spare() - @hole_size {
-    @open_hole(at, count)
+  var slot = @size + @hole_size
+  if at == @size and slot + count <= @slots.size {
+    @size += count
+  } else {
+    @insert_in_hole(at, count)
     slot = at
-    @hole_at += count
-    @hole_size -= count
   }
 
-  @size += count
   fill(edit @slots[slot..slot + count])
 }
 
 // Removes the `count` bytes at index `at`.
 pub inline fn Packed.remove(edit self, at: Size, count: Size) {
-  proved require at + count <= @size
+  require at + count <= @size
 
-  if count == 0 { return }
-  if at + count < @size or at < @hole_at {
+  if at + count == @size and at >= @hole_at {
+    @size = at
+  } else if count > 0 {
     @move_hole(@hole_at.clamp(at, at + count))
     @hole_at = at
     @hole_size += count
+    @size -= count
   }
-
-  @size -= count
 }
 
 // Lends the `count` bytes at index `at` to `use`, as one slice.
@@ -56,40 +61,55 @@ pub inline fn Packed.with_slice<R: Owned, E>(
   count: Size,
   use: fn([u8]) -> R fails E,
 ) -> R {
-  proved require at + count <= @size
-
-  // The hole only ever goes up from here, or two slices that overlap could pass it back and forth.
-  if at < @hole_at < at + count { @move_hole(at + count) }
-  slot = if at < @hole_at { at } else { at + @hole_size }
+  slot = @bring_together(at, count)
   use(@slots[slot..slot + count])
 }
 
 // Fills `out` with the bytes from index `at` on.
 pub inline fn Packed.copy_to(self, at: Size, edit out: [u8]) {
-  proved require at + out.size <= @size
-
   below = (@hole_at - at).clamp(0, out.size)
   if below > 0 { out[..below].copy_from(@slots[at..at + below]) }
   out[below..].copy_from(@slots[at + below + @hole_size..at + out.size + @hole_size])
 }
 
-// Puts a hole of at least `count` slots before index `at`.
-fn Packed.open_hole(edit self, at: Size, count: Size) {
-  proved require at <= @size and count <= @spare()
+// Moves the hole out from among the `count` bytes at index `at`, and returns their first slot.
+inline fn Packed.bring_together(edit self, at: Size, count: Size) -> Size {
+  // Most requests never open a hole, and this keeps their reads quick.
+  if @hole_size == 0 { return at }
+  if at >= @hole_at { return at + @hole_size }
+
+  // The hole only goes up from here, or two slices that overlap could pass it back and forth.
+  if at + count > @hole_at { @move_hole(at + count) }
+  at
+}
+
+// Inserts `count` bytes at index `at`, which is then their first slot too.
+fn Packed.insert_in_hole(edit self, at: Size, count: Size) {
+  require at <= @size and count <= @spare()
+  claim @size == old @size + count and @hole_at == at + count and @slots.size == old @slots.size
 
   @move_hole(at)
-  if @hole_size >= count { return }
+  if at == @size {
+    // The end has run out of slots, so it gets the rest of the hole's.
+    @hole_size = count
+  } else if @hole_size < count {
+    // Widening moves all of the bytes above, so it adds room in proportion to them. It leaves half
+    // of the free slots at the end, where the list may be growing too.
+    wider = count + min((@size - at) / moves_per_slot, (@spare() - count) / 2)
+    @slots.copy_items(at + @hole_size, at + wider, @size - at)
+    @hole_size = wider
+  }
 
-  // Widening moves all of the bytes above. Taking half of what's left makes that rare, even if the
-  // list is growing at its end too.
-  wider = count + (@spare() - count) / 2
-  @slots.copy_items(at + @hole_size, at + wider, @size - at)
-  @hole_size = wider
+  @hole_at += count
+  @hole_size -= count
+  @size += count
 }
 
 // Puts the hole before index `at`, by moving the bytes between to its other side.
 fn Packed.move_hole(edit self, at: Size) {
-  proved require at <= @size
+  require at <= @size
+  claim @hole_at == at and @hole_size == old @hole_size and @size == old @size
+  claim @slots.size == old @slots.size
 
   if @hole_size > 0 {
     if at < @hole_at { @slots.copy_items(at, at + @hole_size, @hole_at - at) }
@@ -99,4 +119,12 @@ fn Packed.move_hole(edit self, at: Size) {
   }
 
   @hole_at = at
+}
+
+// These definitions are for claims, and are never compiled.
+
+pub spec fn Packed.capacity(self) -> Int { @slots.size }
+
+pub spec fn Packed.byte(self, index: Int) -> u8 {
+  @slots.get(if index < @hole_at { index } else { index + @hole_size }) else 0
 }

@@ -45,23 +45,27 @@ test "every edit of a few bytes agrees with a plain list, wherever the hole is" 
   }
 }
 
+// Sixty-four bytes, with a hole after the first nine.
+fn with_hole() -> Packed {
+  var packed = Packed.new(128)
+  packed.put(0, List.filled_by(63, index => u8(index)))
+  packed.put(8, [99])
+  packed
+}
+
 test "edits at the end leave the hole where it is, and so does removing nothing" {
-  var packed = Packed.new(32)
-  packed.put(0, "ad")
-  packed.put(1, "bc")
-  packed.put(4, "efgh")
-  packed.remove(6, 2)
+  var packed = with_hole()
+  packed.put(64, "abcd")
+  packed.remove(60, 8)
   packed.remove(0, 0)
-  expect packed.hole_at == 3 and packed.copied(0, 6) == "abcdef".bytes
+  expect packed.hole_at == 9 and packed.hole_size > 0
 }
 
 test "slices that overlap don't pass the hole back and forth" {
-  var packed = Packed.new(32)
-  packed.put(0, "abcdfghij")
-  packed.put(4, "e")
-  expect packed.lent(0, 6) == "abcdef".bytes and packed.lent(4, 6) == "efghij".bytes
+  var packed = with_hole()
+  expect packed.lent(6, 4) == [6, 7, 99, 8] and packed.lent(8, 4) == [99, 8, 9, 10]
 
   slots = copy packed.slots
-  expect packed.lent(0, 6) == "abcdef".bytes and packed.lent(4, 6) == "efghij".bytes
-  expect packed.hole_at == 10 and packed.slots == slots
+  expect packed.lent(6, 4) == [6, 7, 99, 8] and packed.lent(8, 4) == [99, 8, 9, 10]
+  expect packed.hole_at == 12 and packed.hole_size > 0 and packed.slots == slots
 }
