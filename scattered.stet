@@ -45,7 +45,7 @@ pub fn Scratch.save_all(edit self, places: Places) {
   claim @keeps_bytes_of(old self) and @has_fetched_all_saved_since(old self)
   claim before Memory.fetch(at, into) { (old self).may_fetch(all, at, into.size) }
 
-  if @count_all_missing(places) > @bytes.size - @saved.size { fail Error.out_of_scratch(:bytes) }
+  if @count_all_missing(places) > @bytes.spare() { fail Error.out_of_scratch(:bytes) }
   if not @saved.has_room_for_all(places) { fail Error.out_of_scratch(:ranges) }
 
   // As in `RangeSet.add_all`, a run may only fit once a later one has joined two ranges.
@@ -262,7 +262,7 @@ pub fn Scratch.copy_saved(self, message: Message, edit out: [u8]) {
 
     gap = @saved.first_gap(span)
 
-    out[done..done + span.size()].copy_from(@bytes[gap.rank - span.size()..gap.rank])
+    @bytes.copy_to(gap.rank - span.size(), edit out[done..done + span.size()])
     done += span.size()
   }
 }
@@ -272,7 +272,7 @@ pub fn Scratch.copy_saved(self, message: Message, edit out: [u8]) {
 // Why some positions can't be saved as one read, if they can't.
 pub spec fn Scratch.refusal_to_save_all(self, all: SpecSet<Int>) -> Error? {
   if @has_lost_any_of(all) { return :already_streamed }
-  if @saved.size_with_all(all) > @bytes.size { return :out_of_scratch(:bytes) }
+  if @saved.size_with_all(all) > @bytes.capacity() { return :out_of_scratch(:bytes) }
   if @saved.count_with_all(all) > @saved.capacity() { return :out_of_scratch(:ranges) }
   none
 }
@@ -300,14 +300,14 @@ pub spec fn Scratch.has_all_saved(self, message: Message) -> Bool {
 // These positions have been marked as saved, and nothing else has been marked.
 pub spec fn Scratch.has_saved_all(self, earlier: Scratch, all: SpecSet<Int>) -> Bool {
   @saved.is_union_with_all(earlier.saved, all)
-    and @bytes.size == earlier.bytes.size
+    and @bytes.capacity() == earlier.bytes.capacity()
     and @has_same_payloads_as(earlier)
 }
 
 // The same, for only some of them so far.
 spec fn Scratch.is_saving(self, earlier: Scratch, all: SpecSet<Int>) -> Bool {
   @saved.is_on_the_way(earlier.saved, all)
-    and @bytes.size == earlier.bytes.size
+    and @bytes.capacity() == earlier.bytes.capacity()
     and @has_same_payloads_as(earlier)
 }
 

@@ -2,16 +2,17 @@
 
 part scattered, proofs/room, proofs/values
 
+import ./packed { Packed }
 import ./ranges { Gap, RangeSet, Span, position_limit }
 import ./readonce { Error, Limits, Memory }
 
-// `bytes` has the saved bytes in the order of their positions, with no space between them. So a
-// byte's rank in `saved` is its index there, and any saved span is one slice.
+// `bytes` has the saved bytes in the order of their positions. So a byte's rank in `saved` is its
+// index there, and any saved span can be lent as one slice.
 //
 // `streamed` has each payload whole, including any saved bytes inside it. Its other bytes are gone.
 // A span that's been given back is there too, as a payload with nothing saved.
-pub type Scratch { saved: RangeSet, bytes: List<u8>, streamed: RangeSet }
-  claim @saved.size <= @bytes.size
+pub type Scratch { saved: RangeSet, bytes: Packed, streamed: RangeSet }
+  claim @saved.size == @bytes.size
 
 pub fn Scratch.new(limits: Limits) -> Scratch {
   claim every position: Int { not result.has_used(position) }
@@ -19,7 +20,7 @@ pub fn Scratch.new(limits: Limits) -> Scratch {
 
   Scratch {
     saved: RangeSet.new(limits.ranges),
-    bytes: List.filled(limits.bytes, u8(0)),
+    bytes: Packed.new(limits.bytes),
     streamed: RangeSet.new(limits.payloads),
   }
 }
@@ -29,6 +30,7 @@ pub fn Scratch.clear(edit self) {
   claim @has_limits_of(old self)
 
   @saved.clear()
+  @bytes.clear()
   @streamed.clear()
 }
 
@@ -48,7 +50,7 @@ pub inline fn Scratch.with_saved<R: Owned, E>(
   use: fn([u8]) -> R fails E,
 ) -> R {
   rank = @save(span)
-  use(@bytes[rank..rank + span.size()])
+  @bytes.with_slice(rank, span.size(), use)
 }
 
 // Saves a span, and returns where it starts in `bytes`.
@@ -140,7 +142,7 @@ inline fn Scratch.plainly_takes(self, a: Span, b: Span) -> Bool {
   claim if result { @refusal_to_save_both(a, b) is none }
 
   proof ranges.bounds_with_both(@saved, a, b)
-  a.size() + b.size() <= @bytes.size - @saved.size
+  a.size() + b.size() <= @bytes.spare()
     and @saved.spare_ranges() >= 2
     and not (@streamed.overlaps(a) or @streamed.overlaps(b))
 }
@@ -160,22 +162,22 @@ fn Scratch.check_by_counting(self, a: Span, b: Span) {
   proof ranges.size_with_span(@saved, a)
   proof ranges.size_with_span(@saved, b)
   missing = @count_missing(a) + @count_missing(b)
-  if missing > @bytes.size - @saved.size { fail Error.out_of_scratch(:bytes) }
+  if missing > @bytes.spare() { fail Error.out_of_scratch(:bytes) }
   if not @saved.has_room_for_both(a, b) { fail Error.out_of_scratch(:ranges) }
 }
 
 pub inline fn Scratch.has_range_for(self, span: Span) -> Bool { @saved.has_room_for(span) }
 
 inline fn Scratch.check_room(self, span: Span, missing: Size) {
-  if missing > @bytes.size - @saved.size { fail Error.out_of_scratch(:bytes) }
+  if missing > @bytes.spare() { fail Error.out_of_scratch(:bytes) }
   if not @saved.has_room_for(span) { fail Error.out_of_scratch(:ranges) }
 }
 
-// Moves the saved bytes that lie above a gap out of its way, and fetches it into its place.
+// Fetches a gap into its place among the saved bytes.
 // `size` is the gap's, and is passed apart from it so that it can be a constant.
 inline fn Scratch.fetch_gap(edit self, gap: Gap, size: Size) {
   proved require @saved.is_gap(gap) and size == gap.span.size()
-  proved require @saved.has_slot_for(gap.span) and @saved.size + size <= @bytes.size
+  proved require @saved.has_slot_for(gap.span) and size <= @bytes.spare()
   claim @keeps_bytes_of(old self) and @holds_what_was_fetched()
   claim @has_fetched_all_saved_since(old self)
   claim every Memory.fetch(at, into) returned _ { at == gap.span.start and into.size == size }
@@ -184,9 +186,7 @@ inline fn Scratch.fetch_gap(edit self, gap: Gap, size: Size) {
   claim @saved.size == old @saved.size + size
   claim @holds_in_a_row(gap.span, gap.rank)
 
-  end = gap.rank + size
-  if gap.rank < @saved.size { @bytes.copy_items(gap.rank, end, @saved.size - gap.rank) }
-  Memory.fetch(gap.span.start, edit @bytes[gap.rank..end])
+  @bytes.insert(gap.rank, size, (edit into) => Memory.fetch(gap.span.start, edit into))
   @saved.fill(gap)
 
   // These spare the proofs a long search, which every importer would have to repeat.
@@ -194,7 +194,7 @@ inline fn Scratch.fetch_gap(edit self, gap: Gap, size: Size) {
   prove @keeps_bytes_of(old self)
   prove every position: Size, byte: u8 {
     if @holds(position, byte) and not (old self).holds(position, byte) {
-      gap.span.has(position) and byte == @bytes[gap.rank + (position - gap.span.start)]
+      gap.span.has(position) and byte == @bytes.byte(gap.rank + (position - gap.span.start))
     }
   } by {
     new_byte_is_in_span(self, old self, gap.span, gap.rank, position, byte)
@@ -265,7 +265,7 @@ fn Scratch.gather(self, span: Span, edit out: [u8]) {
     gap = @saved.first_gap(rest)
     edit unfilled = out[rest.start - span.start..]
     saved_size = gap.span.start - rest.start
-    unfilled[..saved_size].copy_from(@bytes[gap.rank - saved_size..gap.rank])
+    @bytes.copy_to(gap.rank - saved_size, edit unfilled[..saved_size])
     if not gap.span.is_empty() {
       Memory.fetch(gap.span.start, edit unfilled[saved_size..saved_size + gap.span.size()])
     }
@@ -295,7 +295,7 @@ pub fn Scratch.give_back(edit self, span: Span) {
 
   @streamed.add(span)
   freed = @saved.remove(span)
-  @bytes.copy_items(freed.end, freed.start, @saved.size - freed.start)
+  @bytes.remove(freed.start, freed.size())
   proof ranges.size_without_span(@saved, old @saved, span)
   prove every position: Size, byte: u8 {
     @holds(position, byte) == ((old self).holds(position, byte) and not span.has(position))
@@ -343,16 +343,16 @@ pub spec fn Scratch.holds(self, position: Int, byte: u8) -> Bool {
 }
 
 // This takes only the fields that it reads, so that a proof can see that streaming leaves it alone.
-spec fn is_stored(saved: RangeSet, bytes: [u8], position: Int, byte: u8) -> Bool {
+spec fn is_stored(saved: RangeSet, bytes: Packed, position: Int, byte: u8) -> Bool {
   opaque
 
-  any rank in 0..min(saved.size, bytes.size) { saved.ranks(position, rank) and bytes[rank] == byte }
+  any rank in 0..bytes.size { saved.ranks(position, rank) and bytes.byte(rank) == byte }
 }
 
-// Whether a span is saved, and is the slice of `bytes` that starts at `rank`.
+// Whether a span is saved, and is the part of `bytes` that starts at `rank`.
 spec fn Scratch.holds_in_a_row(self, span: Span, rank: Int) -> Bool {
   0 <= rank and rank + span.size() <= @bytes.size and every position in span.start..span.end {
-    @holds(position, @bytes[rank + (position - span.start)])
+    @holds(position, @bytes.byte(rank + (position - span.start)))
   }
 }
 
@@ -418,7 +418,7 @@ pub spec fn Scratch.touches_gone(self, span: Span) -> Bool {
 // Why a span can't be saved, if it can't.
 pub spec fn Scratch.refusal_to_save(self, span: Span) -> Error? {
   if @has_lost_any(span) { return :already_streamed }
-  if @saved.size_with(span) > @bytes.size { return :out_of_scratch(:bytes) }
+  if @saved.size_with(span) > @bytes.capacity() { return :out_of_scratch(:bytes) }
   if @saved.count_with(span) > @saved.capacity() { return :out_of_scratch(:ranges) }
   none
 }
@@ -426,7 +426,7 @@ pub spec fn Scratch.refusal_to_save(self, span: Span) -> Error? {
 // Why two spans can't be saved as one read, if they can't.
 pub spec fn Scratch.refusal_to_save_both(self, a: Span, b: Span) -> Error? {
   if @has_lost_any(a) or @has_lost_any(b) { return :already_streamed }
-  if @saved.size_with_both(a, b) > @bytes.size { return :out_of_scratch(:bytes) }
+  if @saved.size_with_both(a, b) > @bytes.capacity() { return :out_of_scratch(:bytes) }
   if @saved.count_with_both(a, b) > @saved.capacity() { return :out_of_scratch(:ranges) }
   none
 }
@@ -450,7 +450,7 @@ pub spec fn Scratch.saved_in(self, span: Span) -> Int { @saved.members(span.star
 pub spec fn Scratch.has_given_back(self, earlier: Scratch, span: Span) -> Bool {
   @saved.is_difference_of(earlier.saved, span)
     and @streamed.is_union_of(earlier.streamed, span)
-    and @bytes.size == earlier.bytes.size
+    and @bytes.capacity() == earlier.bytes.capacity()
     and every position: Size, byte: u8 {
       @holds(position, byte) == (earlier.holds(position, byte) and not span.has(position))
     }
@@ -459,7 +459,7 @@ pub spec fn Scratch.has_given_back(self, earlier: Scratch, span: Span) -> Bool {
 // A span has been marked as saved, and nothing else has been marked.
 pub spec fn Scratch.has_saved(self, earlier: Scratch, span: Span) -> Bool {
   @saved.is_union_of(earlier.saved, span)
-    and @bytes.size == earlier.bytes.size
+    and @bytes.capacity() == earlier.bytes.capacity()
     and @has_same_payloads_as(earlier)
 }
 
@@ -480,13 +480,13 @@ pub spec fn Scratch.is_counted_by(self, used: Limits) -> Bool {
 }
 
 pub spec fn Scratch.has_limits(self, limits: Limits) -> Bool {
-  @bytes.size == limits.bytes
+  @bytes.capacity() == limits.bytes
     and @saved.capacity() == limits.ranges
     and @streamed.capacity() == limits.payloads
 }
 
 pub spec fn Scratch.has_limits_of(self, earlier: Scratch) -> Bool {
-  @bytes.size == earlier.bytes.size
+  @bytes.capacity() == earlier.bytes.capacity()
     and @saved.capacity() == earlier.saved.capacity()
     and @streamed.capacity() == earlier.streamed.capacity()
 }

@@ -95,16 +95,20 @@ fn walk_saved_batch() {
 
 const name_link = Link { offset: :le32(0), count: :le32(4) }
 
-// A table of 600,000 links is followed by their names, from the last to the first.
-fn read_names_last_to_first() {
-  count = 600_000
+// A table of links, and then their names, of 16 bytes each.
+fn links_and_names(count: Size, direction: Direction) -> List<u8> {
   var sent = List<u8>()
   for index in 0..count {
-    sent.put_le32(u32(14_399_984 - 16 * index))
+    sent.put_le32(u32(8 * count + 16 * direction.index(index, count)))
     sent.put_le32(16)
   }
 
-  sent.extend(counting_up(14_400_000)[8 * count..])
+  sent + counting_up(24 * count)[8 * count..]
+}
+
+fn read_names_last_to_first() {
+  count = 600_000
+  sent = links_and_names(count, :backward)
   var memory = Counting { bytes: sent }, reader = Reader.new(Limits { bytes: 16_777_216 })
   with Memory = edit memory {
     request = reader.begin(0, Memory.size())
@@ -123,6 +127,22 @@ fn read_names_last_to_first() {
   }
 
   check(memory.fetched == 14_400_000)
+}
+
+// The same links lead to names from the first to the last, and the table isn't saved beforehand. So
+// what's saved grows in two places, until it fills the limit.
+fn read_links_and_names_in_turn() {
+  count = 600_000
+  sent = links_and_names(count, :forward)
+  var reader = Reader.new(Limits { bytes: sent.size })
+  with Memory = Counting { bytes: sent } {
+    request = reader.begin(0, sent.size)
+    for index in 0..count {
+      reader.save(reader.follow(request.part(8 * index, 8), name_link, request))
+    }
+
+    check(reader.with_bytes(request, bytes => bytes == sent))
+  }
 }
 
 // What a service does with each item, once it has read the item's entry in the table.
@@ -231,6 +251,7 @@ fn main() -> u8 {
 
   results.push(is_quick("a walk forward through a saved batch", () => walk_saved_batch()))
   results.push(is_quick("names from last to first", () => read_names_last_to_first()))
+  results.push(is_quick("links and names in turn", () => read_links_and_names_in_turn()))
 
   var rng = random.new(1)
   sent = rng.bytes(8 << 20)

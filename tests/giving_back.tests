@@ -177,3 +177,20 @@ test "each record of a walk may use all of the bytes and ranges, or none" {
     }
   }
 }
+
+test "saved bytes keep their values as others come and go below and between them" {
+  var reader = Reader.new(Limits { bytes: 16 })
+  request = reader.begin(0, 32)
+  reader.save(request.part(20, 8))
+  reader.save(request.part(4, 4))
+  reader.give_back(request.part(4, 2))
+  reader.save(request.part(16, 4))
+  expect reader.used() == used(14, 2, 1)
+
+  expect bytes_of(edit reader, request.part(14, 14)) == List.filled_by(14, at => u8(14 + at))
+  expect Memory.fetch.calls.map(call => Int(call.args.at)) == [20, 4, 16, 14]
+  expect Memory.bytes_fetched() == 18 and Memory.bytes_fetched_again() == 0
+  expect reader.u8(request, 6) == 6
+  expect reader.u8(request, 28) fails :out_of_scratch(:bytes)
+  expect reader.u8(request, 4) fails :already_streamed
+}
