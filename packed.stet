@@ -29,6 +29,9 @@ pub fn Packed.spare(self) -> Size { @slots.size - @size }
 
 // Inserts `count` bytes at index `at`, and has `fill` write them.
 pub inline fn Packed.insert(edit self, at: Size, count: Size, fill: fn(edit [u8])) {
+  proved require at <= @size and count <= @spare()
+  claim @has_inserted(old self, at, count)
+
   var slot = @size + @hole_size
   if at == @size and slot + count <= @slots.size {
     @size += count
@@ -43,6 +46,7 @@ pub inline fn Packed.insert(edit self, at: Size, count: Size, fill: fn(edit [u8]
 // Removes the `count` bytes at index `at`.
 pub inline fn Packed.remove(edit self, at: Size, count: Size) {
   require at + count <= @size
+  claim (old self).has_inserted(self, at, count)
 
   if at + count == @size and at >= @hole_at {
     @size = at
@@ -61,12 +65,18 @@ pub inline fn Packed.with_slice<R: Owned, E>(
   count: Size,
   use: fn([u8]) -> R fails E,
 ) -> R {
+  proved require at + count <= @size
+  claim @has_bytes_of(old self)
+
   slot = @bring_together(at, count)
   use(@slots[slot..slot + count])
 }
 
 // Fills `out` with the bytes from index `at` on.
 pub inline fn Packed.copy_to(self, at: Size, edit out: [u8]) {
+  proved require at + out.size <= @size
+  claim out == @items()[at..at + out.size]
+
   below = (@hole_at - at).clamp(0, out.size)
   if below > 0 { out[..below].copy_from(@slots[at..at + below]) }
   out[below..].copy_from(@slots[at + below + @hole_size..at + out.size + @hole_size])
@@ -74,6 +84,10 @@ pub inline fn Packed.copy_to(self, at: Size, edit out: [u8]) {
 
 // Moves the hole out from among the `count` bytes at index `at`, and returns their first slot.
 inline fn Packed.bring_together(edit self, at: Size, count: Size) -> Size {
+  proved require at + count <= @size
+  claim @has_bytes_of(old self) and result + count <= @slots.size
+  claim @slots[result..result + count] == @items()[at..at + count]
+
   // Most requests never open a hole, and this keeps their reads quick.
   if @hole_size == 0 { return at }
   if at >= @hole_at { return at + @hole_size }
@@ -87,6 +101,7 @@ inline fn Packed.bring_together(edit self, at: Size, count: Size) -> Size {
 fn Packed.insert_in_hole(edit self, at: Size, count: Size) {
   require at <= @size and count <= @spare()
   claim @size == old @size + count and @hole_at == at + count and @slots.size == old @slots.size
+  claim @has_inserted(old self, at, count)
 
   @move_hole(at)
   if at == @size {
@@ -110,6 +125,7 @@ fn Packed.move_hole(edit self, at: Size) {
   require at <= @size
   claim @hole_at == at and @hole_size == old @hole_size and @size == old @size
   claim @slots.size == old @slots.size
+  claim @has_bytes_of(old self)
 
   if @hole_size > 0 {
     if at < @hole_at { @slots.copy_items(at, at + @hole_size, @hole_at - at) }
@@ -125,6 +141,23 @@ fn Packed.move_hole(edit self, at: Size) {
 
 pub spec fn Packed.capacity(self) -> Int { @slots.size }
 
-pub spec fn Packed.byte(self, index: Int) -> u8 {
-  @slots.get(if index < @hole_at { index } else { index + @hole_size }) else 0
+pub spec fn Packed.items(self) -> [u8] {
+  opaque
+
+  claim result.size == @size
+
+  @slots[..@hole_at] + @slots[@hole_at + @hole_size..@size + @hole_size]
+}
+
+pub spec fn Packed.has_bytes_of(self, other: Packed) -> Bool {
+  @size == other.size and @capacity() == other.capacity() and @items() == other.items()
+}
+
+// Whether this is a shorter list, with any `count` bytes inserted at index `at`.
+pub spec fn Packed.has_inserted(self, shorter: Packed, at: Size, count: Size) -> Bool {
+  @size == shorter.size + count
+    and @capacity() == shorter.capacity()
+    and every index in 0..shorter.size {
+      @items()[if index < at { index } else { index + count }] == shorter.items()[index]
+    }
 }

@@ -194,7 +194,7 @@ inline fn Scratch.fetch_gap(edit self, gap: Gap, size: Size) {
   prove @keeps_bytes_of(old self)
   prove every position: Size, byte: u8 {
     if @holds(position, byte) and not (old self).holds(position, byte) {
-      gap.span.has(position) and byte == @bytes.byte(gap.rank + (position - gap.span.start))
+      gap.span.has(position) and byte == @bytes.items()[gap.rank + (position - gap.span.start)]
     }
   } by {
     new_byte_is_in_span(self, old self, gap.span, gap.rank, position, byte)
@@ -339,20 +339,20 @@ pub spec fn Scratch.is_saved(self, position: Int) -> Bool { @saved.has(position)
 
 // Whether a byte is saved with this value.
 pub spec fn Scratch.holds(self, position: Int, byte: u8) -> Bool {
-  is_stored(@saved, @bytes, position, byte)
+  is_stored(@saved, @bytes.items(), position, byte)
 }
 
 // This takes only the fields that it reads, so that a proof can see that streaming leaves it alone.
-spec fn is_stored(saved: RangeSet, bytes: Packed, position: Int, byte: u8) -> Bool {
+spec fn is_stored(saved: RangeSet, bytes: [u8], position: Int, byte: u8) -> Bool {
   opaque
 
-  any rank in 0..bytes.size { saved.ranks(position, rank) and bytes.byte(rank) == byte }
+  any rank in 0..bytes.size { saved.ranks(position, rank) and bytes[rank] == byte }
 }
 
 // Whether a span is saved, and is the part of `bytes` that starts at `rank`.
 spec fn Scratch.holds_in_a_row(self, span: Span, rank: Int) -> Bool {
   0 <= rank and rank + span.size() <= @bytes.size and every position in span.start..span.end {
-    @holds(position, @bytes.byte(rank + (position - span.start)))
+    @holds(position, @bytes.items()[rank + (position - span.start)])
   }
 }
 

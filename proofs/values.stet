@@ -7,7 +7,7 @@ pub proof fn saved_byte_has_a_value(scratch: Scratch, position: Size) {
 
   if scratch.is_saved(position) {
     rank = scratch.saved.first_gap(Span { start: position, end: position + 1 }).rank - 1
-    prove scratch.holds(position, scratch.bytes.byte(rank))
+    prove scratch.holds(position, scratch.bytes.items()[rank])
   }
 }
 
@@ -20,7 +20,7 @@ proof fn old_byte_is_unchanged(now: Scratch, earlier: Scratch, position: Size, b
 
   if earlier.is_saved(position) {
     rank = earlier.saved.first_gap(Span { start: position, end: position + 1 }).rank - 1
-    prove earlier.holds(position, earlier.bytes.byte(rank))
+    prove earlier.holds(position, earlier.bytes.items()[rank])
   }
 }
 
@@ -34,7 +34,7 @@ proof fn new_byte_is_in_span(
 ) {
   require now.has_saved(earlier, span), now.keeps_bytes_of(earlier), now.holds_in_a_row(span, rank)
   claim if now.holds(position, byte) and not earlier.holds(position, byte) {
-    span.has(position) and byte == now.bytes.byte(rank + (position - span.start))
+    span.has(position) and byte == now.bytes.items()[rank + (position - span.start)]
   }
 
   old_byte_is_unchanged(now, earlier, position, byte)
@@ -53,14 +53,14 @@ proof fn moved_byte_is_unchanged(
   require now.saved.has_closed_up(earlier.saved, span, freed, position)
   require now.saved.size == earlier.saved.size - freed.size()
   require every rank in 0..now.saved.size {
-    now.bytes.byte(rank)
-      == earlier.bytes.byte(if rank < freed.start { rank } else { rank + freed.size() })
+    now.bytes.items()[rank]
+      == earlier.bytes.items()[if rank < freed.start { rank } else { rank + freed.size() }]
   }
 
   claim now.holds(position, byte) == (earlier.holds(position, byte) and not span.has(position))
 
   if now.is_saved(position) {
     rank = earlier.saved.first_gap(Span { start: position, end: position + 1 }).rank - 1
-    prove now.holds(position, earlier.bytes.byte(rank))
+    prove now.holds(position, earlier.bytes.items()[rank])
   }
 }
