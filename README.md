@@ -156,7 +156,92 @@ fn main() {
 Each call is one read or one payload, and is taken or refused whole. The limits count places in the shared memory once all of the call is done, so a byte in two pieces counts once, and pieces that touch there count as one range or payload. Pieces that lie apart each need one, so **set `Limits.payloads` for as many as you accept.** A payload that holds the same unsaved byte twice fails with `:already_streamed`, and streams once that byte is saved. A message ends with its request.
 
 ## Providing the memory
-Implement the `Memory` port, whose `size()` says how much is shared and whose `fetch(at, edit into)` copies bytes out. Keep the same provider for a whole request, and don't fetch from it yourself. hosts/race.c provides it from C, over `mmap`. To try your own service, use `simulated.Client`, which changes its bytes between reads and counts the fetches of each.
+Implement the `Memory` port, whose `size()` says how much is shared and whose `fetch(at, edit into)` copies bytes out. Keep the same provider for a whole request, and don't fetch from it yourself.
+
+### From a host
+Real shared memory usually belongs to a host, such as a C program that calls your service as a library. A host can't provide the port of a package that you've added, and the build fails with `no-provider`. So declare a port of your own for the host, and pass `Memory`'s calls on to it. The package needn't be trusted for that.
+
+Start a project:
+
+```sh
+stet new service package empty
+cd service
+stet add PATH/TO/readonce local/readonce
+```
+
+Replace its service.stet with this:
+
+```stet
+// service.stet
+
+import local/readonce { Memory, Reader }
+
+// The host provides this.
+pub port Host {
+  size() -> Size
+  fetch(at: Size, edit into: [u8])
+}
+
+type HostMemory {}
+
+HostMemory is Memory {
+  fn size(self) -> Size { Host.size() }
+  fn fetch(self, at: Size, edit into: [u8]) { Host.fetch(at, edit into) }
+}
+
+pub type Service { reader: Reader }
+
+export fn Service.new() -> Service { Service { reader: Reader.new() } }
+
+// Returns a request's kind, which is the be16 at 1, or none if the request is refused.
+export fn Service.kind(edit self, at: Int, size: Int) -> u16? {
+  with Memory = HostMemory {} {
+    @reader.be16(@reader.begin(at, size), 1) catch _ { none }
+  }
+}
+```
+
+Put the host beside it, in host.c:
+
+```c
+// host.c
+
+#include "service.h"
+#include <stdio.h>
+
+// A real host would get this from mmap. It's volatile, so that the C compiler can't repeat a read.
+static volatile uint8_t shared[] = {7, 8, 9, 10};
+
+int64_t service_Host_size(void) { return sizeof shared; }
+
+void service_Host_fetch(int64_t at, service_MutableBytes into) {
+  for (size_t i = 0; i < into.size; i++) {
+    into.data[i] = shared[at + i];
+    printf("fetched byte %zu\n", (size_t)at + i);
+  }
+}
+
+int main(void) {
+  service_Service service;
+  service_Service_new(&service);
+  service_U16OrNone kind = service_Service_kind(&service, 0, sizeof shared);
+  if (kind.is_some) printf("kind 0x%04x\n", kind.value);
+  service_drop_Service(&service);
+}
+```
+
+Build both, and run the host. It fetches bytes 1 and 2, and prints `kind 0x0809`.
+
+```sh
+stet build --lib c service.stet -o dist
+cc -O2 -iquote dist host.c dist/service_rt.c dist/libservice.a -pthread -o dist/host
+dist/host
+```
+
+hosts/ does the same for the demo's service, over `mmap`. To use it in your project, copy it and demo/uploads.stet, and change their `import readonce` to `import local/readonce`.
+
+### In a test
+To try your own service, use `simulated.Client`, which changes its bytes between reads and counts the fetches of each.
 
 demo/ is an upload service, beside a careless one that the client fools. Build it with `stet build demo/main.stet -o tmp/demo`.
 
@@ -199,7 +284,7 @@ Your own claims can build on the package's, as those in slow/importer.sh do. `mu
 - `with_bytes` passes on its closure's failure, and keeps the bytes saved.
 - The failures' messages, the simulated client and the demo.
 
-tests/model.tests and tests/message_model.tests also compare every call with a plain version, under a client that scrambles its memory. test/hosts.sh races the demo's service against another process, on real shared memory. test/importer.sh and slow/importer.sh add the package to a new project, and prove a service's claims there.
+tests/model.tests and tests/message_model.tests also compare every call with a plain version, under a client that scrambles its memory. test/hosts.sh copies hosts/ to a new project, and races its service against another process, on real shared memory. test/readme.sh runs this page's examples and steps in new projects. test/importer.sh and slow/importer.sh add the package to a new project, and prove a service's claims there.
 
 ## Speed
 These are the best times of bench/main.stet on one x86-64 core, from a build by `stet build bench/main.stet -o tmp/bench`.

@@ -24,10 +24,10 @@ static void check(int condition, const char *problem) {
   exit(1);
 }
 
-int64_t service_Memory_size(void) { return memory_size; }
+int64_t service_Host_size(void) { return memory_size; }
 
 // The reads are volatile, so that the C compiler can't repeat one.
-void service_Memory_fetch(int64_t at, service_MutableBytes into) {
+void service_Host_fetch(int64_t at, service_MutableBytes into) {
   for (size_t i = 0; i < into.size; i++) {
     int64_t offset = at + (int64_t)i - request_at;
     check(0 <= offset && offset < request_size, "a byte outside the request was fetched");
