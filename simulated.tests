@@ -1,3 +1,5 @@
+import ./readonce { Reader }
+
 fn fetched(at: Size, size: Size) -> List<u8> {
   var bytes = List.filled(size, u8(0))
   Memory.fetch(at, edit bytes)
@@ -24,4 +26,27 @@ test "a scrambling client changes bytes in the middle of a fetch" {
   var client = Client(zeros, :scrambles(7))
   seen = with Memory = edit client { fetched(0, 64) }
   expect seen != zeros and seen == client.as_seen()
+}
+
+fn first_byte(edit reader: Reader) -> u8 { reader.u8(reader.begin(0, 4), 0) }
+
+test "a buffer can be reused once the client is told" with Memory = Client([7, 8, 9, 10], :honest) {
+  var reader = Reader.new()
+  expect first_byte(edit reader) == 7
+  Memory.write(0, [42])
+  Memory.start_request()
+  expect Memory.bytes_fetched() == 0
+
+  expect first_byte(edit reader) == 42
+  expect Memory.bytes_fetched() == 1 and Memory.bytes_fetched_again() == 0
+  expect Memory.as_seen() == [42, 8, 9, 10]
+  expect fetched(0, 1) == [42] and Memory.bytes_fetched_again() == 1
+}
+
+test "a client that isn't told counts across requests" with Memory = Client([7, 8, 9, 10], :honest) {
+  var reader = Reader.new()
+  expect first_byte(edit reader) == 7
+  Memory.write(0, [42])
+  expect first_byte(edit reader) == 42
+  expect Memory.bytes_fetched_again() == 1 and Memory.as_seen() == [7, 8, 9, 10]
 }
