@@ -50,3 +50,38 @@ test "a client that isn't told counts across requests" with Memory = Client([7, 
   expect first_byte(edit reader) == 42
   expect Memory.bytes_fetched_again() == 1 and Memory.as_seen() == [7, 8, 9, 10]
 }
+
+type Position = Int where 0 <= it < 4
+type Event = fetch(Position) | write(Position, u8) | start_request
+
+test "a client reports on just the current request, and acts the same whether or not it's told" (
+  behavior: Behavior,
+  events: List<Event>,
+) {
+  var told = Client([7, 8, 9, 10], behavior), untold = Client([7, 8, 9, 10], behavior)
+  var counts = List.filled(4, 0), seen = copy told.bytes
+  for event in events {
+    match event {
+      :fetch(at) => {
+        byte = with Memory = edit told { fetched(at, 1)[0] }
+        expect byte == with Memory = edit untold { fetched(at, 1)[0] }
+        if counts[at] == 0 { seen[at] = byte }
+        counts[at] += 1
+      }
+      :write(at, byte) => {
+        told.write(at, [byte])
+        untold.write(at, [byte])
+      }
+      :start_request => {
+        told.start_request()
+        counts.fill(0)
+        seen = copy untold.bytes
+      }
+    }
+
+    expect told.bytes == untold.bytes and told.as_seen() == seen
+    for at, count in counts { expect told.fetch_counts[at] == count }
+    expect told.bytes_fetched() == counts.count(count => count > 0)
+    expect told.bytes_fetched_again() == counts.count(count => count > 1)
+  }
+}
