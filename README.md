@@ -241,7 +241,7 @@ dist/host
 hosts/ does the same for the demo's service, over `mmap`. To use it in your project, copy it and demo/uploads.stet, and change their `import readonce` to `import local/readonce`.
 
 ### In a test
-To try your own service, use `simulated.Client`, which changes its bytes between reads and counts the fetches of each.
+To try your own service, use `simulated.Client`, which changes its bytes between reads and counts the fetches of each. It can't see `begin`, so if a test reuses its memory, `write` the next request and then call `start_request()` on the client. Its counts go to zero, and `as_seen()` starts again from the memory as it is then. Its bytes and its behavior carry on.
 
 demo/ is an upload service, beside a careless one that the client fools. Build it with `stet build demo/main.stet -o tmp/demo`.
 

@@ -40,6 +40,14 @@ pub fn Client.write(edit self, at: Size, bytes: [u8]) {
   @bytes[at..at + bytes.size].copy_from(bytes)
 }
 
+// Tells the client that a new request starts, for a test that reuses its memory. The counts go to
+// zero, and what the service has seen starts again from the memory as it is now, so write the
+// request first. The client's bytes and behavior carry on.
+pub fn Client.start_request(edit self) {
+  @fetch_counts.fill(0)
+  @first_fetched.copy_from(@bytes)
+}
+
 // The memory as the service has seen it, with each byte as it was when it was first fetched. A
 // service that reads once behaves just as if an honest client had sent this.
 pub fn Client.as_seen(self) -> [u8] { @first_fetched }

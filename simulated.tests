@@ -43,7 +43,8 @@ test "a buffer can be reused once the client is told" with Memory = Client([7, 8
   expect fetched(0, 1) == [42] and Memory.bytes_fetched_again() == 1
 }
 
-test "a client that isn't told counts across requests" with Memory = Client([7, 8, 9, 10], :honest) {
+test "a client that isn't told counts across requests"
+    with Memory = Client([7, 8, 9, 10], :honest) {
   var reader = Reader.new()
   expect first_byte(edit reader) == 7
   Memory.write(0, [42])
