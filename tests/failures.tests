@@ -21,3 +21,51 @@ test "giving back, joining and streaming fail with the texts that describe them"
   expect "{Error.too_large}"
     == "a payload or a message is too large for its destination, its room, or the limit of 2^56 bytes"
 }
+
+// Each way to meet one of those failures, and the words that someone who did would look for.
+table Cause            | subject: Str | words: Str {
+  streamed             | "byte"       | "streamed"
+  given_back           | "byte"       | "given back"
+  repeated             | "byte"       | "twice"
+  long_payload         | "payload"    | "destination"
+  long_message         | "message"    | "destination"
+  long_message_to_read | "message"    | "destination"
+  many_pieces          | "message"    | "room"
+  vast_message         | "message"    | "2^56"
+}
+
+type Vast {}
+
+Vast is Memory {
+  fn size(self) -> Size { 1 << 56 }
+  fn fetch(self, _at: Size, edit into: [u8]) { into.fill(0) }
+}
+
+fn Cause.provoke(self) {
+  var reader = Reader.new(), room = Room.new(2), buffer = [u8(0); 2]
+  request = reader.begin(0, Memory.size())
+  byte = request.part(0, 1)
+  reader.join(if self is :repeated { [byte, byte] } else { [byte, request.rest(1)] }, edit room)
+  match self {
+    :streamed => {
+      reader.stream_into(byte, edit buffer)
+      reader.save(byte)
+    }
+    :given_back => {
+      reader.give_back(byte)
+      reader.save(byte)
+    }
+    :repeated | :long_message => reader.stream_message_into(room.message(), edit buffer)
+    :long_payload => reader.stream_into(request, edit buffer)
+    :long_message_to_read => reader.read_message(room.message(), edit buffer)
+    :many_pieces => reader.join([byte, byte, byte], edit room)
+    :vast_message => reader.join([request, byte], edit room)
+  }
+}
+
+test "a failure's text names whatever caused it" with Memory = Vast {} {
+  cause = each(Cause.all)
+  var text = ""
+  cause.provoke() catch e { text = "{e}" }
+  expect text.contains(cause.subject) and text.contains(cause.words)
+}
