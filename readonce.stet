@@ -43,7 +43,7 @@ pub type Error =
   // The call needs more scratch space than this limit allows.
   | out_of_scratch(Limit)
   // The call needs a byte that was streamed without being saved, or was given back, and so can't be
-  // had again.
+  // had again. Or a payload holds the same unsaved byte twice.
   | already_streamed
   // A payload or a message is larger than the place that it was to go, or than 2^56 bytes.
   | too_large
@@ -55,8 +55,9 @@ Error is Shown {
     match self {
       :out_of_bounds => "an offset or a size in the request is out of bounds"
       :out_of_scratch(limit) => "the request needs more scratch space than Limits.{limit.name}"
-      :already_streamed => "the request uses bytes of a payload that has already been streamed"
-      :too_large => "a payload is larger than its destination"
+      :already_streamed =>
+        "the request needs a byte that was streamed or given back, or streams one twice"
+      :too_large => "a payload or a message is too large for its destination, its room, or the limit of 2^56 bytes"
       :wrong_request => "the view belongs to another request"
     }
   }

@@ -271,7 +271,7 @@ test "a payload that's refused leaves its destination alone" {
 test "each failure says what went wrong" {
   expect "{Error.out_of_bounds}" == "an offset or a size in the request is out of bounds"
   expect "{Error.out_of_scratch(:payloads)}".ends_with("than Limits.payloads")
-  expect "{Error.already_streamed}".ends_with("a payload that has already been streamed")
-  expect "{Error.too_large}" == "a payload is larger than its destination"
+  expect "{Error.already_streamed}".ends_with("streamed or given back, or streams one twice")
+  expect "{Error.too_large}".starts_with("a payload or a message is too large for its destination")
   expect "{Error.wrong_request}" == "the view belongs to another request"
 }
