@@ -1,7 +1,7 @@
 # Notes
 
 ## Open questions
-- What should reading or streaming a view do once it's been given back? The ticket doesn't say. It fails with `already_streamed`, whose text is unchanged. Rule 1 forbids fetching its saved bytes again. Its unread bytes are refused too, since rule 11 leaves no room to remember which those were.
+None.
 
 ## Rules that must always hold
 1. No shared byte is fetched twice during a request, whether it's read as a field or streamed, even where a message's pieces overlap or a view has been given back.
@@ -14,11 +14,13 @@
 8. A message reads as its pieces laid end to end. Each byte agrees with every other read of its place, through any view or message.
 9. A call on a message is taken or refused whole. A refused call fetches nothing, delivers nothing and changes nothing, except when a link leads outside its base.
 10. Giving back a view frees exactly its saved bytes, and every saved byte outside it keeps its value. If it's refused, nothing changes.
-11. With the default limits, I can walk any number of records that lie end to end, forward or backward, giving each back before the next. That holds whichever of their fields I read, so long as one record's reads fit.
+11. With the default limits, I can walk any number of records that lie end to end, forward or backward, giving each back before the next. That holds whichever of their fields I read, so long as one record's reads fit, and the walk's one payload does.
+12. With the default number of ranges, the time of such a walk, or of reading names that lie end to end, grows in step with the request's size. That holds forward or backward, wherever a saved table lies, and whether or not the records were saved first.
 
 ## Other rules
 - Running out of scratch space fails the call. A service that catches the failure may go on reading what fits.
-- A byte that was streamed without being saved, or is in a view that was given back, is refused for the rest of the request, to reads and payloads alike.
+- A byte that was streamed without being saved, or is in a view that was given back, is refused for the rest of the request, to reads and payloads alike. That includes a byte of the view that was never read.
+- Each separate payload, and each gap that a walk leaves, counts against `Limits.payloads`, and so may stop a walk.
 - Each Reader keeps the rules by itself, and needn't notice another Reader's view. It takes no id and needs no access but `Memory`.
 - While no request is open, every view and message is refused, even another Reader's, and so is joining no pieces.
 - Ranges that touch count as one against `Limits.ranges`, and payloads that touch as one against `Limits.payloads`. An empty read or payload counts for nothing.
@@ -31,4 +33,5 @@
 - If several apply to `follow`, the order is `wrong_request` for its record or its base, `out_of_bounds` for a field outside its record, `already_streamed`, the limit on bytes, and the limit on ranges, whichever field they come from.
 - If a sink fails, all of its payload counts as streamed, even the part that it never got.
 - A view or a message of an earlier request is refused, even if it's empty or a link's base. It can still be narrowed, but its parts are refused too.
+- A simulated client's `write` never changes what `as_seen` gives for a byte until that byte is first fetched, or `start_request` is called.
 - A fetch can't fail, so the shared memory mustn't shrink or be unmapped during a request.

@@ -280,7 +280,8 @@ Your own claims can build on the package's, as those in slow/importer.sh do. `mu
 
 ## What's only tested
 - `stream`'s chunks fill its buffer. Neither it nor `stream_message` fetches any more once its sink has failed.
-- A new Room's message is refused, and a call's time grows with its pieces as described below.
+- A new Room's message is refused.
+- All that's said below about time. test/layouts.sh gives each of about 80 large walks and reads of names a second of CPU time.
 - `with_bytes` passes on its closure's failure, and keeps the bytes saved.
 - The failures' messages, the simulated client and the demo.
 
@@ -291,19 +292,36 @@ These are the best times of bench/main.stet on one x86-64 core, from a build by 
 
 | Work | Time |
 |-|-:|
-| Beginning a request and reading 8 fields | 36 ns |
-| Reading a saved field again | 3 ns |
-| Following 32 links, and reading what they point to | 1.6 µs, or 0.7 µs if their table is saved first |
-| Following a link whose fields are saved | 7 ns, or 12 ns if the scratch space is nearly full |
-| Reading two fields of a record in a batch, and giving it back | 21 ns |
-| Copying a whole request of 64 KiB, for comparison | 0.8 µs |
-| Streaming 256 MiB | 9 ms, the same as a plain copy |
-| Joining and streaming 256 shuffled pieces of 4 KiB | 26 µs, beside 13 µs for a plain copy of 1 MiB |
-| The same 1 MiB in 4,096 pieces, or in 65,536 | 0.26 ms, or 5 ms |
-| Reading a message's saved field again | 40 ns, or 170 ns if it crosses pieces |
+| Beginning a request and reading 8 fields | 58 ns |
+| Reading a saved field again | 5 ns |
+| Following 32 links, and reading what they point to | 1.9 µs, or 0.8 µs if their table is saved first |
+| Following a link whose fields are saved | 9 ns, or 15 ns if the scratch space is nearly full |
+| Reading two fields of a record in a batch, and giving it back | 27 ns |
+| Copying a whole request of 64 KiB, for comparison | 1.4 µs |
+| Streaming 256 MiB | 16 ms, the same as a plain copy |
+| Joining and streaming 256 shuffled pieces of 4 KiB | 31 µs, beside 23 µs for a plain copy of 1 MiB |
+| The same 1 MiB in 4,096 pieces, or in 65,536 | 0.32 ms, or 6.5 ms |
+| Reading a message's saved field again | 40 ns, or 190 ns if it crosses pieces |
 
-A first read below bytes that are already saved has to move them, so a request's worst case grows with the square of its limits. Filling 4 KiB backward a byte at a time takes 0.1 ms, and filling 64 KiB in random order, with no limit on ranges, about 0.2 s. The client's offsets choose that order, and with limits of 16 MiB and 65,536 ranges it can cost 10 s. So keep the limits near what your requests need, and stream what's large.
+**Going through a request in one direction takes time in step with its size,** if you keep the default number of ranges. That covers walking records and reading names that lie end to end, forward or backward, wherever a saved table lies, and whether or not you saved them first. A million records beside a table of 2 MiB take 0.1 s, and 600,000 names from last to first take 0.05 s.
 
-Giving back moves the saved bytes and ranges above its view, so its worst case is alike. Saving 4 KiB and giving it back from the front, 16 bytes at a time, takes 8 µs. With limits of 16 MiB and 65,536 payloads, doing that in 65,536 steps takes 7 s, and one view that covers 65,536 separate payloads takes 2 s. A walk that saves one record at a time has nothing to move: 200 million records took under 5 s.
+Joining n pieces sorts them, so that and a call on all of them each take time that grows as n log n. A call that touches at most 16 pieces, as a number or a link always does, finds them in log n. One that touches more looks at all n, even on a narrow part.
 
-Joining n pieces sorts them, so that and a call on all of them each take time that grows as n log n. Together they cost about 50 ns a piece at 256 pieces, and 75 ns at 65,536. Each new range or payload also moves those above it, as for a view. A call that touches at most 16 pieces, as a number or a link always does, takes log n. One that touches more looks at all n, even on a narrow part: saving a message of 65,536 pieces in parts of 17 takes 2 s, and of 1,024 pieces 0.4 ms. So keep your room near what your requests need too.
+### Orders that stay slow
+**At worst, a request's time grows with its number of steps, times how much it holds.** Each call is a step, and so is each separate range, payload or piece that it covers. What it holds is its saved bytes, its ranges, its payloads and the pieces of the message in use. That's because they're kept in order, so a step may have to move all of them. It happens when reads or views that you give back jump to and fro across much that's saved, or when there are very many ranges or payloads.
+
+These are the worst times that we measured, by bench/worst.stet. Limits that aren't given are the defaults.
+
+| Limits | Work | Time | Each step, once nearly full |
+|-|-|-:|-:|
+| The defaults | Filling the limit on bytes from both ends in turn, a byte at a time | 0.4 ms | 0.13 µs |
+| 64 KiB | The same | 33 ms | 1 µs |
+| 1 MiB | The same | 12 s | 19 µs |
+| 16 MiB | The same, 16 bytes at a time | 334 s | 0.6 ms |
+| 16 MiB and 65,536 ranges | The same, 16 bytes at a time | 385 s | 0.7 ms |
+| 64 KiB and 65,536 ranges | Reading separate bytes from the top down | 3 s | 94 µs |
+| 65,536 payloads | Streaming separate bytes from the top down, and then giving back one view over them all | 3.4 s, and then 3.5 s | |
+| 262,144 payloads | The same | 60 s, and then 63 s | |
+| 65,536 payloads and pieces | Streaming a shuffled message in parts of 17 pieces | 6.5 s | |
+
+More steps take longer still. Filling 16 MiB a byte at a time is 16 times as many, so expect well over an hour. And the limits don't bound the steps of a service that gives views back. If a client's offsets choose your order, keep the limits near what your requests need, limit how many records and links you accept, and stream what's large. Or `save` the whole area that the links point into first, since reading it again in any order is quick.
