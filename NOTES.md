@@ -14,7 +14,7 @@ None.
 8. A message reads as its pieces laid end to end. Each byte agrees with every other read of its place, through any view or message.
 9. A call on a message is taken or refused whole. A refused call fetches nothing, delivers nothing and changes nothing, except when a link leads outside its base.
 10. Giving back a view frees exactly its saved bytes, and every saved byte outside it keeps its value. If it's refused, nothing changes.
-11. With the default limits, I can walk any number of records that lie end to end, forward or backward, giving each back before the next. That holds whichever of their fields I read, so long as one record's reads fit, and the walk's one payload does.
+11. With the default limits, I can walk any number of records that lie end to end, forward or backward, giving each back before the next. That holds whichever of their fields I read, so long as one record's reads fit.
 12. With the default number of ranges, the time of such a walk, or of reading names that lie end to end, grows in step with the request's size. That holds forward or backward, wherever a saved table lies, and whether or not the records were saved first.
 
 ## Other rules

@@ -303,12 +303,12 @@ These are the best times of bench/main.stet on one x86-64 core, from a build by 
 | The same 1 MiB in 4,096 pieces, or in 65,536 | 0.32 ms, or 6.5 ms |
 | Reading a message's saved field again | 40 ns, or 190 ns if it crosses pieces |
 
-**Going through a request in one direction takes time in step with its size,** if you keep the default number of ranges. That covers walking records and reading names that lie end to end, forward or backward, wherever a saved table lies, and whether or not you saved them first. A million records beside a table of 2 MiB take 0.1 s, and 600,000 names from last to first take 0.05 s.
+**Walking records, or reading names, that lie end to end takes time in step with the request's size,** if you keep the default number of ranges. That holds forward or backward, wherever a saved table lies, and whether or not you saved them first. A million records beside a table of 2 MiB take 0.1 s, and 600,000 names from last to first take 0.05 s.
 
 Joining n pieces sorts them, so that and a call on all of them each take time that grows as n log n. A call that touches at most 16 pieces, as a number or a link always does, finds them in log n. One that touches more looks at all n, even on a narrow part.
 
 ### Orders that stay slow
-**At worst, a request's time grows with its number of steps, times how much it holds.** Each call is a step, and so is each separate range, payload or piece that it covers. What it holds is its saved bytes, its ranges, its payloads and the pieces of the message in use. That's because they're kept in order, so a step may have to move all of them. It happens when reads or views that you give back jump to and fro across much that's saved, or when there are very many ranges or payloads.
+**At worst, a request's time grows with its number of steps, times how much it holds.** Each call is a step, and so is each separate range, payload or piece that it covers. What it holds is its saved bytes, its ranges, its payloads and the pieces of the message in use. That's because they're kept in order, so a step may have to move all of them. It happens when reads or views that you give back jump to and fro across much that's saved, and when you read, stream or give back among very many separate ranges or payloads.
 
 These are the worst times that we measured, by bench/worst.stet. Limits that aren't given are the defaults.
 
