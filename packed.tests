@@ -1,4 +1,6 @@
 fn Packed.put(edit self, at: Size, bytes: [u8]) {
+  require at <= @size and bytes.size <= @spare()
+
   @insert(at, bytes.size, (edit slots) => slots.copy_from(bytes))
 }
 
