@@ -1,3 +1,5 @@
+import ./tests/helpers { run_count }
+
 const world = 24
 
 type Position = Int where 0 <= it < world
@@ -6,15 +8,6 @@ fn span_of(a: Position, b: Position) -> Span { Span { start: min(a, b), end: max
 
 fn RangeSet.listed(self) -> List<(Int, Int)> {
   @ranges[..@count].map(range => (Int(range.start), Int(range.end)))
-}
-
-fn run_count(members: [Bool]) -> Int {
-  var runs = 0
-  for at, is_member in members {
-    if is_member and (at == 0 or not members[at - 1]) { runs += 1 }
-  }
-
-  runs
 }
 
 test "ranges that touch or overlap are merged" {

@@ -1,7 +1,7 @@
 import ./simulated { Client }
+import ./tests/helpers { SinkFailed, numbered_client }
 
-// Each byte's value starts out as its position.
-with Memory = Client(List.filled_by(64, at => u8(at)), :inverts)
+with Memory = numbered_client(64)
 
 test "numbers are read at offsets from their record" {
   var reader = Reader.new()
@@ -227,12 +227,10 @@ test "payloads that touch share one entry, and one too many is refused" {
   expect reader.u8(request, 17) == 17
 }
 
-type DiskFull {}
-
 test "a sink that fails stops the stream, which can't be started again" {
   var reader = Reader.new(), buffer = [u8(0); 4]
   payload = reader.begin(0, 64)
-  expect reader.stream(payload, edit buffer, _ => fail DiskFull {}) fails DiskFull {}
+  expect reader.stream(payload, edit buffer, _ => fail SinkFailed {}) fails SinkFailed {}
   expect reader.chunks(payload, 4) fails :already_streamed
   expect reader.u8(payload, 63) fails :already_streamed
   expect Memory.bytes_fetched() == 4
@@ -241,7 +239,10 @@ test "a sink that fails stops the stream, which can't be started again" {
 test "bytes that were lent to a closure that fails stay saved" {
   var reader = Reader.new()
   record = reader.begin(0, 64).part(8, 2)
-  expect reader.with_bytes(record, bytes => if bytes[0] == 8 { fail DiskFull {} }) fails DiskFull {}
+  expect reader.with_bytes(record, bytes => if bytes[0] == 8 {
+    fail SinkFailed {}
+  }) fails SinkFailed {}
+
   expect reader.be16(record, 0) == 0x0809 and Memory.bytes_fetched_again() == 0
 }
 

@@ -1,10 +1,9 @@
 // What the failures that have several causes say to someone who meets one of them.
 
 import readonce { Error, Memory, Reader, Room }
-import readonce/simulated { Client }
+import ./helpers { Vast, numbered_client }
 
-// Each byte's value starts out as its position.
-with Memory = Client(List.filled_by(32, at => u8(at)), :inverts)
+with Memory = numbered_client(32)
 
 test "giving back, joining and streaming fail with the texts that describe them" {
   var reader = Reader.new(), room = Room.new(2), buffer = [u8(0); 4]
@@ -32,13 +31,6 @@ table Cause            | subject: Str | words: Str {
   long_message_to_read | "message"    | "destination"
   many_pieces          | "message"    | "room"
   vast_message         | "message"    | "2^56"
-}
-
-type Vast {}
-
-Vast is Memory {
-  fn size(self) -> Size { 1 << 56 }
-  fn fetch(self, _at: Size, edit into: [u8]) { into.fill(0) }
 }
 
 fn Cause.provoke(self) {

@@ -2,11 +2,9 @@
 
 import readonce { Limits, Link, Memory, Reader, Room, View }
 import readonce/simulated { Client }
+import ./helpers { numbered_client, used }
 
-// Each byte's value starts out as its position.
-with Memory = Client(List.filled_by(32, at => u8(at)), :inverts)
-
-fn used(bytes: Size, ranges: Size, payloads: Size) -> Limits { Limits { bytes, ranges, payloads } }
+with Memory = numbered_client(32)
 
 fn bytes_of(edit reader: Reader, view: View) -> List<u8> {
   reader.with_bytes(view, bytes => copy bytes)

@@ -3,21 +3,7 @@
 import random
 import readonce { Limits, Link, Memory, Reader, Room }
 import readonce/simulated { Client }
-
-const largest = 1 << 56
-
-// The largest memory that there can be. Each byte is the low bits of its position.
-type Vast {}
-
-Vast is Memory {
-  fn size(self) -> Size { largest }
-
-  fn fetch(self, at: Size, edit into: [u8]) {
-    for offset, edit byte in into { byte = u8.wrap(at + offset) }
-  }
-}
-
-type Enough {}
+import ./helpers { SinkFailed, Vast, largest }
 
 test "both ends of the largest request can be read and streamed" with Memory = Vast {} {
   var reader = Reader.new(), buffer = [u8(0); 3], streamed = List<u8>()
@@ -33,7 +19,7 @@ test "both ends of the largest request can be read and streamed" with Memory = V
   expect streamed == [0xfc, 0xfd, 0xfe, 0xff]
 
   rest = request.part(0, largest - 4)
-  expect reader.stream(rest, edit buffer, _ => fail Enough {}) fails Enough {}
+  expect reader.stream(rest, edit buffer, _ => fail SinkFailed {}) fails SinkFailed {}
   expect reader.u8(request, largest / 2) fails :already_streamed
 }
 
@@ -92,7 +78,7 @@ test "a message of 2^56 bytes is read across its pieces, and streamed" with Memo
   message = room.message()
   expect reader.message_be32(message, largest - 4) == 0xfeff0001
   expect reader.save_message(message) fails :out_of_scratch(:bytes)
-  expect reader.stream_message(message, edit buffer, _ => fail Enough {}) fails Enough {}
+  expect reader.stream_message(message, edit buffer, _ => fail SinkFailed {}) fails SinkFailed {}
   expect buffer == [2, 3, 4] and reader.used() == Limits { bytes: 4, ranges: 2, payloads: 1 }
 }
 

@@ -2,6 +2,7 @@
 
 import readonce { Limits, Link, Memory, Reader }
 import readonce/simulated { Client }
+import ./helpers { fetched }
 
 // A client whose 32 bytes start with these numbers.
 fn client(numbers: [u32]) -> Client {
@@ -15,20 +16,14 @@ fn link_at(offset: Size, count: Size) -> Link {
   Link { offset: :le32(offset), count: :le32(count) }
 }
 
-// A position is listed once for each time that it's been fetched.
-fn Client.fetched(self) -> List<Int> {
-  var positions = List<Int>()
-  for at, count in @fetch_counts { positions.grow_by(count, at) }
-  positions
-}
-
 fn positions(start: Int, end: Int) -> List<Int> { List.filled_by(end - start, at => start + at) }
 
 test "a link that doesn't fit leaves its room for the reply's id" with Memory = client([7, 16, 4]) {
   var reader = Reader.new(Limits { bytes: 6 })
   request = reader.begin(0, 32)
   expect reader.follow(request, link_at(4, 8), request) fails :out_of_scratch(:bytes)
-  expect Memory.fetched() == [] and reader.used() == Limits { bytes: 0, ranges: 0, payloads: 0 }
+  expect fetched(Memory.fetch_counts) == []
+    and reader.used() == Limits { bytes: 0, ranges: 0, payloads: 0 }
   expect reader.le32(request, 0) == 7
 }
 
@@ -38,7 +33,7 @@ test "a link needs no new range if its count joins its offset to one"
   request = reader.begin(0, 32)
   expect reader.le32(request, 0) == 7
   expect reader.follow(request, link_at(8, 4), request) == request.part(16, 4)
-  expect Memory.fetched() == positions(0, 12)
+  expect fetched(Memory.fetch_counts) == positions(0, 12)
   expect reader.used() == Limits { bytes: 12, ranges: 1, payloads: 0 }
 }
 
@@ -48,7 +43,7 @@ test "a link's offset may take the range that its count frees"
   request = reader.begin(0, 32)
   expect reader.le32(request, 0) == 7 and reader.le32(request, 8) == 9
   expect reader.follow(request, link_at(16, 4), request) == request.part(16, 4)
-  expect Memory.fetched() == positions(0, 12) + positions(16, 20)
+  expect fetched(Memory.fetch_counts) == positions(0, 12) + positions(16, 20)
   expect reader.used() == Limits { bytes: 16, ranges: 2, payloads: 0 }
 }
 
@@ -69,7 +64,7 @@ test "a link's failures come in one order, whichever field they come from"
   link = each(link_at(0, 4), link_at(4, 0))
   expect reader.follow(request, link, request) fails :already_streamed
   expect reader.follow(request.part(0, 6), link, request) fails :out_of_bounds
-  expect Memory.fetched() == positions(4, 32)
+  expect fetched(Memory.fetch_counts) == positions(4, 32)
   expect reader.used() == Limits { bytes: 0, ranges: 0, payloads: 1 }
 }
 
@@ -78,7 +73,7 @@ test "a link that leads outside its base keeps both of its fields" with Memory =
   request = reader.begin(0, 32)
   for _ in 0..2 {
     expect reader.follow(request, link_at(0, 4), request) fails :out_of_bounds
-    expect Memory.fetched() == positions(0, 8)
+    expect fetched(Memory.fetch_counts) == positions(0, 8)
     expect reader.used() == Limits { bytes: 8, ranges: 1, payloads: 0 }
   }
 

@@ -4,8 +4,8 @@
 import random
 import readonce { Error, Limits, Link, Memory, Message, Reader, Room, View }
 import readonce/simulated { Client }
-import ./model { Outcome, Place, Plain, SinkFailed, Source, any_source, in_chunks, one_of }
-import ./numbers { Number }
+import ./helpers { Number, SinkFailed }
+import ./model { Outcome, Place, Plain, Source, any_source, in_chunks, one_of }
 
 // `as_view` saves the first piece's own view, and `give_back` gives that back. A link goes from the
 // step's part to the whole message, except that `from_view` or `to_view` puts the request in place

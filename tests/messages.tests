@@ -2,25 +2,15 @@
 
 import readonce { Limits, Link, Memory, Message, Reader, Room, View }
 import readonce/simulated { Client }
-import ./numbers { Number }
+import ./helpers { Number, SinkFailed, fetched, numbered_client, used }
 
-// Each byte's value starts out as its position.
-with Memory = Client(List.filled_by(32, at => u8(at)), :inverts)
+with Memory = numbered_client(32)
 
 // Returns a new room that holds just these pieces.
 fn joined(reader: Reader, request: View, pieces: [(Int, Int)]) -> Room {
   var room = Room.new(pieces.size)
   reader.join(pieces.map(((at, size)) => request.part(at, size)), edit room)
   room
-}
-
-fn used(bytes: Size, ranges: Size, payloads: Size) -> Limits { Limits { bytes, ranges, payloads } }
-
-// The position of each byte that's been fetched, as often as it has been.
-fn fetched() -> List<Int> {
-  var positions = List<Int>()
-  for at, count in Memory.fetch_counts { positions.grow_by(count, at) }
-  positions
 }
 
 fn bytes_of(edit reader: Reader, message: Message) -> List<u8> {
@@ -92,7 +82,7 @@ test "a number crosses from piece to piece, and agrees with the request's own by
   expect reader.message_be32(message, 1) == 0x15160405 and reader.used() == used(4, 2, 0)
   expect reader.message_be32(message, 5) fails :out_of_bounds
   expect bytes_of(edit reader, message.part(2, 3)) == [22, 4, 5] and reader.u8(request, 4) == 4
-  expect fetched() == [4, 5, 21, 22]
+  expect fetched(Memory.fetch_counts) == [4, 5, 21, 22]
 }
 
 test "each kind of number is read wherever it's cut, and has to lie inside its message" {
@@ -107,7 +97,8 @@ test "each kind of number is read wherever it's cut, and has to lie inside its m
 
   at = each(0..=18 - number.size)
   expect number.read_message(edit reader, message, at) == number.decode(expected[at..])
-  expect fetched() == expected[at..at + number.size].map(byte => Int(byte)).sorted()
+  expect fetched(Memory.fetch_counts)
+    == expected[at..at + number.size].map(byte => Int(byte)).sorted()
 }
 
 test "pieces that overlap are saved once, and copied to a destination that they fit" {
@@ -115,11 +106,11 @@ test "pieces that overlap are saved once, and copied to a destination that they 
   request = reader.begin(0, 32)
   room = joined(reader, request, [(4, 2), (0, 2), (1, 4)])
   expect reader.read_message(room.message(), edit destination[..7]) fails :too_large
-  expect fetched().is_empty() and destination == [u8(99); 9]
+  expect fetched(Memory.fetch_counts).is_empty() and destination == [u8(99); 9]
 
   reader.read_message(room.message(), edit destination[..each(8, 9)])
   expect destination == [4, 5, 0, 1, 1, 2, 3, 4, 99] and reader.used() == used(6, 1, 0)
-  expect fetched() == [0, 1, 2, 3, 4, 5]
+  expect fetched(Memory.fetch_counts) == [0, 1, 2, 3, 4, 5]
 }
 
 test "a read that's one byte too many fetches nothing, and leaves its destination alone" {
@@ -128,7 +119,9 @@ test "a read that's one byte too many fetches nothing, and leaves its destinatio
   room = joined(reader, request, [(4, 2), (0, 2), (1, 4)])
   expect reader.read_message(room.message(), edit destination) fails :out_of_scratch(:bytes)
   expect reader.save_message(room.message()) fails :out_of_scratch(:bytes)
-  expect fetched().is_empty() and destination == [u8(99); 8] and reader.used() == used(0, 0, 0)
+  expect fetched(Memory.fetch_counts).is_empty()
+    and destination == [u8(99); 8]
+    and reader.used() == used(0, 0, 0)
 }
 
 test "a piece gets a range if another piece frees one" {
@@ -138,7 +131,7 @@ test "a piece gets a range if another piece frees one" {
 
   apart = joined(reader, request, [(10, 1), (20, 1)])
   expect reader.message_be16(apart.message(), 0) fails :out_of_scratch(:ranges)
-  expect fetched() == [0, 2]
+  expect fetched(Memory.fetch_counts) == [0, 2]
 
   joining = joined(reader, request, [(10, 1), (1, 1)])
   expect reader.message_be16(joining.message(), 0) == 0x0a01 and reader.used() == used(4, 2, 0)
@@ -151,7 +144,7 @@ test "so does one that lies below the piece that frees it" {
 
   room = joined(reader, request, [(10, 1), (21, 1)])
   reader.save_message(room.message())
-  expect reader.used() == used(4, 2, 0) and fetched() == [10, 20, 21, 22]
+  expect reader.used() == used(4, 2, 0) and fetched(Memory.fetch_counts) == [10, 20, 21, 22]
 }
 
 fn chunks_of(edit reader: Reader, payload: Message, chunk_size: Size) -> List<List<u8>> {
@@ -167,7 +160,8 @@ test "chunks fill the buffer across the pieces" {
 
   room = joined(reader, request, [(24, 5), (0, 3), (12, 2)])
   expect chunks_of(edit reader, room.message(), 4) == [[24, 25, 26, 27], [28, 0, 1, 2], [12, 13]]
-  expect reader.used() == used(1, 1, 3) and fetched() == [0, 1, 2, 12, 13, 24, 25, 26, 27, 28]
+  expect reader.used() == used(1, 1, 3)
+    and fetched(Memory.fetch_counts) == [0, 1, 2, 12, 13, 24, 25, 26, 27, 28]
 }
 
 test "a payload that's one piece too many gives its sink nothing" {
@@ -180,7 +174,7 @@ test "a payload that's one piece too many gives its sink nothing" {
     _ => chunk_count += 1,
   ) fails :out_of_scratch(:payloads)
   expect chunk_count == 0 and buffer == [u8(99); 4]
-  expect fetched().is_empty() and reader.used() == used(0, 0, 0)
+  expect fetched(Memory.fetch_counts).is_empty() and reader.used() == used(0, 0, 0)
 }
 
 test "pieces that touch are one payload, and go straight into a destination that they fit" {
@@ -188,7 +182,7 @@ test "pieces that touch are one payload, and go straight into a destination that
   request = reader.begin(0, 32)
   room = joined(reader, request, [(0, 2), (4, 2), (2, 2)])
   expect reader.stream_message_into(room.message(), edit destination[..5]) fails :too_large
-  expect fetched().is_empty() and destination == [u8(99); 7]
+  expect fetched(Memory.fetch_counts).is_empty() and destination == [u8(99); 7]
 
   reader.stream_message_into(room.message(), edit destination)
   expect destination == [0, 1, 4, 5, 2, 3, 99] and reader.used() == used(0, 0, 1)
@@ -199,14 +193,14 @@ test "a payload that holds a byte twice only streams once that byte is saved" {
   request = reader.begin(0, 32)
   room = joined(reader, request, [(8, 4), (10, 4)])
   expect chunks_of(edit reader, room.message(), 8) fails :already_streamed
-  expect fetched().is_empty() and reader.used() == used(0, 0, 0)
+  expect fetched(Memory.fetch_counts).is_empty() and reader.used() == used(0, 0, 0)
 
   reader.save(request.part(each(10, 11), 1))
   expect chunks_of(edit reader, room.message(), 8) fails :already_streamed
 
   reader.save(request.part(10, 2))
   expect chunks_of(edit reader, room.message(), 8) == [[8, 9, 10, 11, 10, 11, 12, 13]]
-  expect reader.used() == used(2, 1, 1) and fetched() == [8, 9, 10, 11, 12, 13]
+  expect reader.used() == used(2, 1, 1) and fetched(Memory.fetch_counts) == [8, 9, 10, 11, 12, 13]
 }
 
 test "a part that leaves out the repeated bytes streams" {
@@ -216,20 +210,22 @@ test "a part that leaves out the repeated bytes streams" {
   expect chunks_of(edit reader, room.message().part(0, 4), 8) == [[8, 9, 10, 11]]
 }
 
-type DiskFull {}
-
 test "a sink that fails stops the fetching, and all of its payload counts as streamed" {
   var reader = Reader.new(), buffer = [u8(0); 3]
   request = reader.begin(0, 32)
   room = joined(reader, request, [(0, 4), (8, 4)])
-  expect reader.stream_message(room.message(), edit buffer, _ => fail DiskFull {}) fails DiskFull {}
-  expect fetched() == [0, 1, 2] and reader.used() == used(0, 0, 2)
+  expect reader.stream_message(
+    room.message(),
+    edit buffer,
+    _ => fail SinkFailed {},
+  ) fails SinkFailed {}
+  expect fetched(Memory.fetch_counts) == [0, 1, 2] and reader.used() == used(0, 0, 2)
   expect reader.u8(request, 8) fails :already_streamed
 
   later = joined(reader, request, [(16, 2), (8, 1)])
   expect bytes_of(edit reader, later.message()) fails :already_streamed
   expect chunks_of(edit reader, later.message(), 1) fails :already_streamed
-  expect fetched() == [0, 1, 2] and reader.u8(request, 16) == 16
+  expect fetched(Memory.fetch_counts) == [0, 1, 2] and reader.u8(request, 16) == 16
 }
 
 test "a message with no pieces is read and streamed, until its request ends" {
@@ -248,7 +244,7 @@ test "a message with no pieces is read and streamed, until its request ends" {
   }
 
   expect reader.join([next, request], edit second) fails :wrong_request
-  expect fetched().is_empty()
+  expect fetched(Memory.fetch_counts).is_empty()
 }
 
 const byte_link = Link { offset: :u8(0), count: :u8(1) }
@@ -294,11 +290,11 @@ test "a link's fields are saved both or neither, and stay saved if it leaves its
   message = room.message()
   expect reader.follow_between_messages(message, byte_link, message) fails :out_of_scratch(:ranges)
   expect reader.follow_from_message(message.rest(2), byte_link, request) fails :out_of_bounds
-  expect fetched().is_empty() and reader.used() == used(0, 0, 0)
+  expect fetched(Memory.fetch_counts).is_empty() and reader.used() == used(0, 0, 0)
 
   touching = Link { offset: :u8(0), count: :u8(2) }
   expect reader.follow_between_messages(message, touching, message) fails :out_of_bounds
-  expect fetched() == [8, 9] and reader.used() == used(2, 1, 0)
+  expect fetched(Memory.fetch_counts) == [8, 9] and reader.used() == used(2, 1, 0)
 }
 
 test "a message from a table of 20 links is delivered whole, or not at all" {

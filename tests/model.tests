@@ -4,7 +4,7 @@
 import random
 import readonce { Error, Field, Limits, Link, Memory, Reader, View }
 import readonce/simulated { Client }
-import ./numbers { Number }
+import ./helpers { Number, SinkFailed, run_count }
 
 type Few = Int where 0 <= it <= 4
 
@@ -40,8 +40,6 @@ data Step {
   room: Size? = none,
 }
 
-pub data SinkFailed {}
-
 pub type Outcome =
   | done
   | bytes(List<u8>)
@@ -71,15 +69,6 @@ pub data Plain {
   saved: List<Bool> = [],
   streamed: List<Bool> = [],
   fetched: List<Bool> = [],
-}
-
-fn run_count(flags: [Bool]) -> Int {
-  var runs = 0
-  for at, flag in flags {
-    if flag and (at == 0 or not flags[at - 1]) { runs += 1 }
-  }
-
-  runs
 }
 
 pub fn Plain.used(self) -> Limits {

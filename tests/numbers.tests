@@ -1,64 +1,9 @@
 // Tries every kind of number at the edges of a record that's smaller than its request.
 
-import readonce { Field, Link, Memory, Message, Reader, View }
-import readonce/simulated { Client }
+import readonce { Link, Memory, Reader }
+import ./helpers { Number, numbered_client }
 
-pub table Number | size: Size | is_big_endian: Bool {
-  u8             | 1          | false
-  le16           | 2          | false
-  le32           | 4          | false
-  le64           | 8          | false
-  be16           | 2          | true
-  be32           | 4          | true
-  be64           | 8          | true
-}
-
-pub fn Number.read(self, edit reader: Reader, record: View, at: i128) -> u64 {
-  match self {
-    :u8 => reader.u8(record, at)
-    :le16 => reader.le16(record, at)
-    :le32 => reader.le32(record, at)
-    :le64 => reader.le64(record, at)
-    :be16 => reader.be16(record, at)
-    :be32 => reader.be32(record, at)
-    :be64 => reader.be64(record, at)
-  }
-}
-
-pub fn Number.read_message(self, edit reader: Reader, record: Message, at: i128) -> u64 {
-  match self {
-    :u8 => reader.message_u8(record, at)
-    :le16 => reader.message_le16(record, at)
-    :le32 => reader.message_le32(record, at)
-    :le64 => reader.message_le64(record, at)
-    :be16 => reader.message_be16(record, at)
-    :be32 => reader.message_be32(record, at)
-    :be64 => reader.message_be64(record, at)
-  }
-}
-
-pub fn Number.field(self, at: Size) -> Field {
-  match self {
-    :u8 => :u8(at)
-    :le16 => :le16(at)
-    :le32 => :le32(at)
-    :le64 => :le64(at)
-    :be16 => :be16(at)
-    :be32 => :be32(at)
-    :be64 => :be64(at)
-  }
-}
-
-// Works out the number that starts these bytes, without the functions that the Reader uses.
-pub fn Number.decode(self, bytes: [u8]) -> u64 {
-  digits = if @is_big_endian { copy bytes[..@size] } else { bytes[..@size].reversed() }
-  var value = u64(0)
-  for digit in digits { value = value * 256 + digit }
-  value
-}
-
-// Each byte's value starts out as its position.
-with Memory = Client(List.filled_by(64, at => u8(at)), :inverts)
+with Memory = numbered_client(64)
 
 test "a number at either end of its record fetches just its own bytes" {
   number = each(Number.all)

@@ -3,7 +3,7 @@
 
 import readonce { Limits, Link, Memory, Message, Reader, Room, View }
 import readonce/simulated { Client }
-import ./numbers { Number }
+import ./helpers { Number }
 
 type Call =
   | with_bytes
