@@ -285,7 +285,7 @@ Your own claims can build on the package's, as those in slow/importer.sh do. `mu
 - `with_bytes` passes on its closure's failure, and keeps the bytes saved.
 - The failures' messages, the simulated client and the demo.
 
-tests/model.tests and tests/message_model.tests also compare every call with a plain version, under a client that scrambles its memory. test/hosts.sh copies hosts/ to a new project, and races its service against another process, on real shared memory. test/readme.sh runs this page's examples and steps in new projects. test/importer.sh and slow/importer.sh add the package to a new project, and prove a service's claims there.
+tests/view_model.tests and tests/message_model.tests also compare every call with a plain version, under a client that scrambles its memory. test/hosts.sh copies hosts/ to a new project, and races its service against another process, on real shared memory. test/readme.sh runs this page's examples and steps in new projects. test/importer.sh and slow/importer.sh add the package to a new project, and prove a service's claims there.
 
 ## Speed
 These are the best times of bench/main.stet on one x86-64 core, from a build by `stet build bench/main.stet -o tmp/bench`.

@@ -1,11 +1,14 @@
-// Compares calls on messages with the plain version of model.tests, while the client scrambles its
-// memory. A plain message is a list of places, with one for each byte.
+// Compares calls on messages with their plain version. A plain message is a list of places, with
+// one for each byte.
 
 import random
 import readonce { Error, Limits, Link, Memory, Message, Reader, Room, View }
 import readonce/simulated { Client }
+import ./comparing {
+  Compared, Outcome, Pair, Service, SmallNumbers, Source, any_source, in_chunks, one_of, unwritten,
+}
 import ./helpers { Number, SinkFailed }
-import ./model { Outcome, Place, Plain, Source, any_source, in_chunks, one_of }
+import ./plain { Place, Plain }
 
 // `as_view` saves the first piece's own view, and `give_back` gives that back. A link goes from the
 // step's part to the whole message, except that `from_view` or `to_view` puts the request in place
@@ -63,7 +66,6 @@ fn value_of(edit plain: Plain, record: [Place], source: Source, seen: [u8]) -> i
   number.decode(fetch(edit plain, field_of(record, source), seen))
 }
 
-// `seen` has each byte as it was when the real Reader first fetched it.
 fn perform_plainly(edit plain: Plain, step: Step, seen: [u8]) -> Outcome {
   request = each_byte(plain.request)
   message = step.pieces.flat_map(((at, size)) => each_byte(plain.request.part(at, size)))
@@ -88,7 +90,7 @@ fn perform_plainly(edit plain: Plain, step: Step, seen: [u8]) -> Outcome {
       room = step.room else part.size
       if part.size > room { fail Error.too_large }
       plain.mark(part, step.action is :stream_into)
-      :bytes(fetch(edit plain, part, seen) + List.filled(room - part.size, model.unwritten))
+      :bytes(fetch(edit plain, part, seen) + List.filled(room - part.size, unwritten))
     }
     :read_number(number) =>
       :number(number.decode(read(edit plain, part_of(part, 0, number.size), seen)))
@@ -113,7 +115,7 @@ fn perform_plainly(edit plain: Plain, step: Step, seen: [u8]) -> Outcome {
 }
 
 fn read_into(edit reader: Reader, message: Message, room: Int) -> Outcome {
-  var destination = List.filled(room, model.unwritten)
+  var destination = List.filled(room, unwritten)
   reader.read_message(message, edit destination)
   :bytes(destination)
 }
@@ -150,7 +152,7 @@ fn perform(edit reader: Reader, request: View, edit room: Room, step: Step) -> O
       :chunks(chunks)
     }
     :stream_into => {
-      var destination = List.filled(step.room else step.size, model.unwritten)
+      var destination = List.filled(step.room else step.size, unwritten)
       reader.stream_message_into(part, edit destination)
       :bytes(destination)
     }
@@ -170,37 +172,23 @@ fn perform(edit reader: Reader, request: View, edit room: Room, step: Step) -> O
   }
 }
 
-// Makes these calls in one request, and returns how each ended.
+Step is Compared {
+  fn perform(self, edit service: Service, request: View, edit client: Client) -> Outcome {
+    with Memory = edit client {
+      perform(edit service.reader, request, edit service.room, self)
+    }
+  }
+
+  fn perform_plainly(self, edit plain: Plain, seen: [u8]) -> Outcome {
+    perform_plainly(edit plain, self, seen)
+  }
+}
+
+// Takes these steps in a new Reader's first request. Every other seed sends small numbers.
 fn compare(limits: Limits, size: Size, steps: [Step], seed: Int) -> List<Outcome> {
-  var rng = random.new(seed), outcomes = List<Outcome>()
-  var sent = rng.bytes(size + 2 * model.margin)
-
-  // Random bytes would seldom make a link that fits, so some requests are small numbers.
-  if seed % 2 == 1 {
-    for edit byte in sent {
-      byte = if rng.below(2) == 0 { byte % 8 } else { 0 }
-    }
-  }
-
-  var client = Client(sent, :scrambles(seed)), reader = Reader.new(limits), plain = Plain { limits }
-  var room = Room.new(steps.map(step => step.pieces.size).max() else 0)
-  request = with Memory = edit client { reader.begin(model.margin, size) }
-  plain.begin(Place { start: model.margin, size }, sent.size)
-
-  for step in steps {
-    outcome = with Memory = edit client {
-      perform(edit reader, request, edit room, step) catch e { Outcome.refused(e) }
-    }
-
-    expected = perform_plainly(edit plain, step, client.as_seen()) catch e { Outcome.refused(e) }
-    expect outcome == expected and reader.used() == plain.used()
-
-    // Each byte that was asked for has been fetched once, and no other has been fetched at all.
-    expect client.fetch_counts == plain.fetched.map(is_fetched => Size(Int(is_fetched)))
-    outcomes.push(outcome)
-  }
-
-  outcomes
+  small = if seed % 2 == 1 { SmallNumbers { one_in: 2, below: 8 } } else { none }
+  var pair = Pair.new(limits, steps.map(step => step.pieces.size).max() else 0)
+  pair.compare_request(size, steps, seed, small)
 }
 
 // Cuts a stretch of the request into pieces and shuffles them. A few are then lost, or replaced by

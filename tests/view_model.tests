@@ -1,15 +1,14 @@
-// Compares a Reader with a plain version that keeps a state for each byte, while the client
-// scrambles its memory. The plain version calls nothing of the package's.
+// Compares calls on views with their plain version.
 
 import random
-import readonce { Error, Field, Limits, Link, Memory, Reader, View }
+import readonce { Error, Limits, Link, Memory, Reader, View }
 import readonce/simulated { Client }
+import ./comparing {
+  Compared, Few, Outcome, Pair, Service, SmallNumbers, Source, any_source, in_chunks, one_of,
+  unwritten,
+}
 import ./helpers { Number, SinkFailed, run_count }
-
-type Few = Int where 0 <= it <= 4
-
-// Where a link gets its offset or its count: from a number in the record, or else `at` itself.
-pub data Source { number: Number?, at: Few }
+import ./plain { Place, Plain }
 
 // `base` picks a view, as Step.view does.
 data Route { offset: Source, count: Source, item_size: Few, base: Few }
@@ -40,97 +39,8 @@ data Step {
   room: Size? = none,
 }
 
-pub type Outcome =
-  | done
-  | bytes(List<u8>)
-  | number(u64)
-  | chunks(List<List<u8>>)
-  | sink_failed_after(List<List<u8>>)
-  | view_of_size(Int)
-  | refused(Error)
-
 fn pick<T: Copy>(request: T, kept: [T], choice: Size) -> T {
   if choice == 0 { request } else { kept[kept.size - 1 - (choice - 1) % kept.size] }
-}
-
-// Where a view is in the shared memory.
-pub data Place { start: Int, size: Int, is_old: Bool = false }
-
-pub fn Place.part(self, at: Int, size: Int) -> Place {
-  if at < 0 or size < 0 or at + size > @size { fail Error.out_of_bounds }
-  Place { ..self, start: @start + at, size }
-}
-
-// The flags say what the current request has done with each byte of the shared memory.
-pub data Plain {
-  limits: Limits,
-  request: Place = Place { start: 0, size: 0 },
-  kept: List<Place> = [],
-  saved: List<Bool> = [],
-  streamed: List<Bool> = [],
-  fetched: List<Bool> = [],
-}
-
-pub fn Plain.used(self) -> Limits {
-  Limits {
-    bytes: @saved.count(flag => flag),
-    ranges: run_count(@saved),
-    payloads: run_count(@streamed),
-  }
-}
-
-pub fn Plain.end_request(edit self) {
-  for edit place in @kept { place.is_old = true }
-  @request.is_old = true
-  @saved.fill(false)
-  @streamed.fill(false)
-}
-
-pub fn Plain.begin(edit self, request: Place, memory_size: Size) {
-  @end_request()
-  @kept.push(request)
-  @request = request
-  untouched = List.filled(memory_size, false)
-  (@saved, @streamed, @fetched) = (untouched, untouched, untouched)
-}
-
-// Marks all of these places' bytes as saved or as streamed, or else fails and changes nothing.
-pub fn Plain.mark(edit self, places: [Place], is_stream: Bool) {
-  if places.any(place => place.is_old) { fail Error.wrong_request }
-
-  // This looks at the new marks too, so a payload can't hold the same unsaved byte twice.
-  var next = copy self
-  for place in places {
-    for at in place.start..place.start + place.size {
-      if next.streamed[at] and not @saved[at] { fail Error.already_streamed }
-      if is_stream { next.streamed[at] = true } else { next.saved[at] = true }
-    }
-  }
-
-  @change_to(next)
-}
-
-// None of a place's bytes is saved any more, and the place counts as a payload.
-pub fn Plain.give_back(edit self, place: Place) {
-  if place.is_old { fail Error.wrong_request }
-
-  var next = copy self
-  next.saved[place.start..][..place.size].fill(false)
-  next.streamed[place.start..][..place.size].fill(true)
-  @change_to(next)
-}
-
-fn Plain.change_to(edit self, take next: Plain) {
-  used = next.used()
-  if used.bytes > @limits.bytes { fail Error.out_of_scratch(:bytes) }
-  if used.ranges > @limits.ranges { fail Error.out_of_scratch(:ranges) }
-  if used.payloads > @limits.payloads { fail Error.out_of_scratch(:payloads) }
-  self = next
-}
-
-pub fn Plain.fetch(edit self, place: Place, seen: [u8]) -> List<u8> {
-  @fetched[place.start..][..place.size].fill(true)
-  copy seen[place.start..][..place.size]
 }
 
 fn Plain.read(edit self, place: Place, seen: [u8]) -> List<u8> {
@@ -153,14 +63,6 @@ fn Plain.value_of(edit self, source: Source, record: Place, seen: [u8]) -> i128 
   number.decode(@fetch(source.place_in(record), seen))
 }
 
-pub fn in_chunks(bytes: [u8], size: Int) -> List<List<u8>> {
-  bytes.chunks(size).map(chunk => copy chunk)
-}
-
-// A destination is filled with this first.
-pub const unwritten: u8 = 0xee
-
-// `seen` has each byte as it was when the real Reader first fetched it.
 fn Plain.perform(edit self, step: Step, seen: [u8]) -> Outcome {
   view = pick(@request, @kept, step.view)
   match step.action {
@@ -215,10 +117,6 @@ fn keep(edit kept: List<View>, view: View) -> Outcome {
   :view_of_size(view.size())
 }
 
-pub fn Source.field(self) -> Field {
-  if @number is some(number) { number.field(@at) } else { :fixed(@at) }
-}
-
 fn perform(edit reader: Reader, request: View, edit kept: List<View>, step: Step) -> Outcome {
   view = pick(request, kept, step.view)
   match step.action {
@@ -259,45 +157,21 @@ fn perform(edit reader: Reader, request: View, edit kept: List<View>, step: Step
   }
 }
 
-// A Reader and its plain version, which are given the same requests.
-type Pair { reader: Reader, kept: List<View> = [], plain: Plain }
-
-fn Pair.new(limits: Limits) -> Pair { Pair { reader: Reader.new(limits), plain: Plain { limits } } }
-
-// The request has this many bytes on each side of it, which mustn't be fetched.
-pub const margin = 5
-
-// Returns how each step ended.
-fn Pair.compare_request(edit self, size: Size, steps: [Step], seed: Int) -> List<Outcome> {
-  var rng = random.new(seed), outcomes = List<Outcome>()
-  var sent = rng.bytes(size + 2 * margin)
-
-  // Random bytes would seldom make a link that fits, so some requests are mostly small numbers.
-  if steps.any(step => step.action is :follow(_)) and seed % 4 != 0 {
-    for edit byte in sent {
-      byte = if rng.below(3) == 0 { byte % 16 } else { 0 }
+Step is Compared {
+  fn perform(self, edit service: Service, request: View, edit client: Client) -> Outcome {
+    with Memory = edit client {
+      perform(edit service.reader, request, edit service.kept, self)
     }
   }
 
-  var client = Client(sent, :scrambles(seed))
-  request = with Memory = edit client { @reader.begin(margin, size) }
-  @kept.push(request)
-  @plain.begin(Place { start: margin, size }, client.bytes.size)
+  fn perform_plainly(self, edit plain: Plain, seen: [u8]) -> Outcome { plain.perform(self, seen) }
+}
 
-  for step in steps {
-    outcome = with Memory = edit client {
-      perform(edit @reader, request, edit @kept, step) catch e { Outcome.refused(e) }
-    }
-
-    expect outcome == (@plain.perform(step, client.as_seen()) catch e { Outcome.refused(e) })
-    expect @reader.used() == @plain.used()
-
-    // Each byte that was asked for has been fetched once, and no other has been fetched at all.
-    for at, count in client.fetch_counts { expect count == Int(@plain.fetched[at]) }
-    outcomes.push(outcome)
-  }
-
-  outcomes
+// Three in four of the requests that have a link are small numbers.
+fn Pair.compare(edit self, size: Size, steps: [Step], seed: Int) -> List<Outcome> {
+  has_link = steps.any(step => step.action is :follow(_))
+  small = if has_link and seed % 4 != 0 { SmallNumbers { one_in: 3, below: 16 } } else { none }
+  @compare_request(size, steps, seed, small)
 }
 
 type Near = Int where -1 <= it <= 25
@@ -327,11 +201,9 @@ test "small requests agree with the plain version" (
       Step { action, view, at, size, number, chunk_size: chunk_size + 1, room }
     })
 
-    _ = pair.compare_request(24, steps, Int(seed) + index)
+    _ = pair.compare(24, steps, Int(seed) + index)
   }
 }
-
-pub fn one_of<T: Copy>(edit rng: random.Rng, choices: [T]) -> T { choices[rng.below(choices.size)] }
 
 // Generated lists are short, so this is what builds up many ranges and then reads across them.
 test "long requests agree with the plain version" {
@@ -351,15 +223,11 @@ test "long requests agree with the plain version" {
   })
 
   var pair = Pair.new(limits)
-  _ = pair.compare_request(400, steps, seed)
+  _ = pair.compare(400, steps, seed)
 
   // The second time, some views are given back from among the many ranges.
   for _ in 0..30 { steps[100 + rng.below(200)].action = :give_back }
-  _ = pair.compare_request(400, steps, seed)
-}
-
-pub fn any_source(edit rng: random.Rng) -> Source {
-  Source { number: Number.all.get(rng.below(Number.all.size + 1)), at: rng.below(5) }
+  _ = pair.compare(400, steps, seed)
 }
 
 // Offsets and sizes are mostly small here, so that a step often fits a view that's been narrowed.
@@ -409,7 +277,7 @@ test "links, views of views, old views and failing sinks agree with the plain ve
 
       // Little can succeed after a refused `begin`, so it comes late.
       if rng.below(2) == 0 { steps[30 + rng.below(3)].action = :begin_outside }
-      for index, outcome in pair.compare_request(40 + rng.below(20), steps, rng.below(1000)) {
+      for index, outcome in pair.compare(40 + rng.below(20), steps, rng.below(1000)) {
         ending = if outcome is :refused(error) { error.name } else { outcome.name }
         if steps[index].action is :follow(_) { of_links.add(ending) }
         if steps[index].action is :stream | :stream_into { of_streams.add(ending) }
@@ -436,7 +304,7 @@ test "every three steps on five bytes agree with the plain version" {
   for a in choices {
     for b in choices {
       var pair = Pair.new(limits)
-      for c in choices { _ = pair.compare_request(5, [a, b, c], 0) }
+      for c in choices { _ = pair.compare(5, [a, b, c], 0) }
     }
   }
 }
@@ -450,7 +318,7 @@ test "giving back any view of seven bytes agrees with the plain version, whichev
   for at in 0..=7 {
     for size in 0..=7 - at {
       give_back = Step { action: :give_back, at, size, chunk_size: 1 }
-      _ = pair.compare_request(7, saves + [give_back, give_back] + reads, mask)
+      _ = pair.compare(7, saves + [give_back, give_back] + reads, mask)
     }
   }
 }
@@ -478,7 +346,7 @@ test "every link on six bytes agrees with the plain version, whichever of them a
       for count in sources {
         route = Route { offset, count, item_size: 1, base: 0 }
         follow = Step { action: :follow(route), at: 0, size: 0, chunk_size: 1 }
-        _ = pair.compare_request(6, saves + [follow], 1)
+        _ = pair.compare(6, saves + [follow], 1)
       }
     }
   }
