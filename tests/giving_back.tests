@@ -2,7 +2,7 @@
 
 import readonce { Limits, Link, Memory, Reader, Room, View }
 import readonce/simulated { Client }
-import ./helpers { numbered_client, used }
+import ./helpers { fetched, numbered_client, used }
 
 with Memory = numbered_client(32)
 
@@ -191,4 +191,72 @@ test "saved bytes keep their values as others come and go below and between them
   expect reader.u8(request, 6) == 6
   expect reader.u8(request, 28) fails :out_of_scratch(:bytes)
   expect reader.u8(request, 4) fails :already_streamed
+}
+
+test "padding stops a walk at its 17th record, until it's given back too"
+    with Memory = numbered_client(320) {
+  var reader = Reader.new()
+  request = reader.begin(0, 320)
+  for index in 0..16 {
+    record = request.part(16 * index, 13)
+    expect reader.u8(record, 1) == 16 * index + 1
+    reader.give_back(record)
+  }
+
+  last = request.part(256, 13)
+  expect reader.u8(last, 1) == 1
+  expect reader.give_back(last) fails :out_of_scratch(:payloads)
+  expect reader.used() == used(1, 1, 16)
+
+  reader.give_back(request.part(253, 19))
+  expect reader.used() == used(0, 0, 16)
+  reader.give_back(request.part(0, 272))
+  expect reader.used() == used(0, 0, 1)
+}
+
+test "a link to a name that was given back is followed, but the name is refused" {
+  var reader = Reader.new()
+  Memory.write(0, [20, 3, 20, 3])
+  request = reader.begin(0, 32)
+  link = Link { offset: :u8(0), count: :u8(1) }
+  name = reader.follow(request.part(0, 2), link, request)
+  expect bytes_of(edit reader, name) == [20, 21, 22]
+  reader.give_back(name)
+  reader.give_back(request.part(0, 2))
+
+  same_name = reader.follow(request.part(2, 2), link, request)
+  expect same_name == request.part(20, 3)
+  expect bytes_of(edit reader, same_name) fails :already_streamed
+  expect reader.used() == used(2, 1, 2)
+  expect fetched(Memory.fetch_counts) == [0, 1, 2, 3, 20, 21, 22]
+}
+
+test "a message is given back a piece at a time" {
+  var reader = Reader.new(Limits { bytes: 6 }), room = Room.new(2), bytes = [u8(0); 6]
+  request = reader.begin(0, 32)
+  reader.join([request.part(20, 3), request.part(4, 3)], edit room)
+  message = room.message()
+  reader.read_message(message, edit bytes)
+  expect bytes == [20, 21, 22, 4, 5, 6]
+
+  reader.give_back(request.part(20, 3))
+  expect reader.used() == used(3, 1, 1) and reader.message_be16(message, 3) == 0x0405
+  expect reader.message_be16(message, 2) fails :already_streamed
+
+  reader.give_back(request.part(4, 3))
+  expect reader.used() == used(0, 0, 2)
+  expect bytes_of(edit reader, request.part(8, 6)) == [8, 9, 10, 11, 12, 13]
+}
+
+test "part of a field inside a payload is given back, and the rest stays readable" {
+  var reader = Reader.new(), destination = [u8(99); 8]
+  request = reader.begin(0, 32)
+  expect reader.be16(request, 2) == 0x0203
+  reader.stream_into(request.part(0, 8), edit destination)
+  expect destination == [0, 1, 2, 3, 4, 5, 6, 7]
+
+  reader.give_back(request.part(2, 1))
+  expect reader.used() == used(1, 1, 1) and reader.u8(request, 3) == 3
+  expect reader.u8(request, 2) fails :already_streamed
+  expect fetched(Memory.fetch_counts) == [0, 1, 2, 3, 4, 5, 6, 7]
 }

@@ -2,7 +2,7 @@
 
 import readonce { Limits, Link, Memory, Reader }
 import readonce/simulated { Client }
-import ./helpers { fetched }
+import ./helpers { fetched, numbered_client, used }
 
 // A client whose 32 bytes start with these numbers.
 fn client(numbers: [u32]) -> Client {
@@ -78,4 +78,15 @@ test "a link that leads outside its base keeps both of its fields" with Memory =
   }
 
   expect reader.le32(request, 0) == 30
+}
+
+test "items of no size may lie at their base's end, however many there are, but not past it"
+    with Memory = numbered_client(32) {
+  var reader = Reader.new()
+  request = reader.begin(0, 32)
+  base = request.part(16, 8)
+  link = Link { offset: :u8(8), count: :le64(24), item_size: 0 }
+  expect reader.follow(request, link, base) == base.rest(8) and reader.used() == used(9, 2, 0)
+  expect reader.follow(request, Link { ..link, offset: :u8(9) }, base) fails :out_of_bounds
+  expect reader.used() == used(10, 2, 0)
 }

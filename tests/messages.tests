@@ -318,3 +318,20 @@ test "a message from a table of 20 links is delivered whole, or not at all" {
   expect delivered == List.filled_by(if has_room { 18 } else { 0 }, index => u8(76 - 2 * index))
   expect client.bytes_fetched() == 42 + delivered.size and client.bytes_fetched_again() == 0
 }
+
+test "a payload with two repeats streams once both are saved, and fetches each byte once" {
+  var reader = Reader.new(), buffer = [u8(0); 5], chunk_count = 0
+  request = reader.begin(0, 32)
+  room = joined(reader, request, [(0, 12), (2, 2), (8, 2)])
+  message = room.message()
+  reader.save(request.part(2, 2))
+  expect reader.stream_message(message, edit buffer, _ => chunk_count += 1) fails :already_streamed
+  expect chunk_count == 0 and reader.used() == used(2, 1, 0)
+  expect fetched(Memory.fetch_counts) == [2, 3]
+
+  reader.save(request.part(8, 2))
+  expect chunks_of(edit reader, message, 5)
+    == [[0, 1, 2, 3, 4], [5, 6, 7, 8, 9], [10, 11, 2, 3, 8], [9]]
+  expect reader.used() == used(4, 2, 1)
+  expect fetched(Memory.fetch_counts) == List.filled_by(12, at => at)
+}

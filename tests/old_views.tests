@@ -3,7 +3,7 @@
 
 import readonce { Limits, Link, Memory, Message, Reader, Room, View }
 import readonce/simulated { Client }
-import ./helpers { Number }
+import ./helpers { Number, numbered_client }
 
 type Call =
   | with_bytes
@@ -68,6 +68,21 @@ test "no number is read from an earlier request's view, even if the new one has 
   request = reader.begin(8, 8)
   if each(false, true) { reader.save(request) }
   expect each(Number.all).read(edit reader, old_view, 0) fails :wrong_request
+}
+
+test "an old view's bounds come first for a number, and last for a link or a destination"
+    with Memory = numbered_client(32) {
+  var reader = Reader.new(), destination = [u8(0); 4]
+  old_view = reader.begin(0, 32).part(0, 8)
+  request = reader.begin(32, 0)
+  expect reader.u8(request, 0) fails :out_of_bounds
+  expect reader.be32(old_view, 6) fails :out_of_bounds
+  expect reader.be32(old_view, 4) fails :wrong_request
+
+  link = Link { offset: :u8(8), count: :u8(0) }
+  expect reader.follow(old_view, link, request) fails :wrong_request
+  expect reader.stream_into(old_view, edit destination) fails :wrong_request
+  expect Memory.fetch never called
 }
 
 // This is enough requests to bring round an id of 16 bits.
