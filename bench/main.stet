@@ -1,5 +1,5 @@
-// Times typical requests, bulk payloads, messages, batches, and the orders of reads that cost the
-// most.
+// Times typical requests, bulk payloads, messages, batches, and two awkward orders of reads. The
+// orders that cost the most are in worst.stet.
 
 import random
 import readonce { Limits, Link, Memory, Reader, Room, View }
