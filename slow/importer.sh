@@ -4,13 +4,9 @@ set -e
 # search is the ordinary one, so this fails if an importer needs a claim that only just passes.
 # It can take over a minute. Run it from the project's top after changing a claim or its code.
 
-package=$PWD
-work=$(mktemp -d)
-trap 'rm -rf "$work"' EXIT
+. test/projects.sh
 export STET_CACHE="$work/cache"
-stet new "$work/service" tool empty > /dev/null
-cd "$work/service"
-stet add "$package" local/readonce > /dev/null
+enter_new_project service tool
 
 cat > src/main.stet <<'END'
 import local/readonce { Link, Memory, Message, Reader, Room, View }

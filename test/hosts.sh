@@ -3,13 +3,8 @@ set -e
 # Races the demo's service against another process, over real shared memory. The example is copied
 # to a new project, as a user would, since the package itself may do what an importer can't.
 
-package=$PWD
-work=$(mktemp -d)
-trap 'rm -rf "$work"' EXIT
-cd "$work"
-stet new race package empty > /dev/null
-cd race
-stet add "$package" local/readonce > /dev/null
+. test/projects.sh
+enter_new_project race package
 
 mkdir demo hosts
 for file in demo/uploads.stet hosts/service.stet hosts/race.c; do

@@ -3,12 +3,8 @@ set -e
 # Adds the package to a new project, as a user would, and proves a service's own claims there. That
 # proves the package's claims again, without the searches that are saved in proofs/found.
 
-package=$PWD
-work=$(mktemp -d)
-trap 'rm -rf "$work"' EXIT
-stet new "$work/service" tool empty > /dev/null
-cd "$work/service"
-stet add "$package" local/readonce > /dev/null
+. test/projects.sh
+enter_new_project service tool
 
 cat > src/main.stet <<'END'
 import local/readonce { Memory, Reader, View }

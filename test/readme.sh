@@ -2,10 +2,7 @@
 set -e
 # Does all that README.md's code blocks show, in new projects, and checks what they print.
 
-package=$PWD
-work=$(mktemp -d)
-trap 'rm -rf "$work"' EXIT
-cd "$work"
+. test/projects.sh
 
 # A block that begins with a file's name, or holds commands, is one of the steps for a host's
 # memory. Any other is a whole program.
@@ -22,8 +19,7 @@ awk '
   target { print > target }
 ' "$package/README.md"
 
-stet new examples tool empty > /dev/null
-(cd examples && stet add "$package" local/readonce > /dev/null)
+(enter_new_project examples tool)
 for example in example*.stet; do
   cp "$example" examples/src/main.stet
   sed -n 's|.*// Prints ||p' "$example" | grep -o '"[^"]*"' | tr -d '"' > expected
