@@ -137,7 +137,7 @@ pub fn Reader.join(self, pieces: [View], edit room: Room) fails Error {
   }
 
   if not @is_open { fail :wrong_request }
-  for piece in pieces { _ = @span_of(piece) }
+  for piece in pieces { @check_in_request(piece) }
   size = pieces.sum(piece => i128(piece.size()))
   if size > position_limit or pieces.size > room.pieces.size { fail :too_large }
 
@@ -178,7 +178,7 @@ pub fn Reader.save_message(edit self, message: Message) fails Error uses Memory 
   claim if fails { @is_untouched_since(old self) }
   claim scratch.fetched_only(message.positions())
 
-  _ = @span_of(message.request)
+  @check_in_request(message.request)
   proof message_is_in_request(message)
   @scratch.save_message(message)
 }
@@ -207,7 +207,7 @@ pub fn Reader.read_message(edit self, message: Message, edit destination: [u8]) 
     destination[index] == (old destination)[index]
   }
 
-  _ = @span_of(message.request)
+  @check_in_request(message.request)
   if message.size() > destination.size { fail :too_large }
   proof message_is_in_request(message)
   @scratch.save_message(message)
@@ -315,7 +315,7 @@ pub fn Reader.follow_from_message(edit self, record: Message, link: Link, base: 
     }
   }
 
-  _ = @span_of(base)
+  @check_in_request(base)
   (offset, count) = @link_numbers(record, link)
   base.part(offset, i128(count) * link.item_size)
 }
@@ -345,7 +345,7 @@ pub fn Reader.follow_into_message(edit self, record: View, link: Link, base: Mes
     }
   }
 
-  _ = @span_of(base.request)
+  @check_in_request(base.request)
   (offset, count) = @link_fields(record, link)
   base.part(offset, i128(count) * link.item_size)
 }
@@ -374,7 +374,7 @@ pub fn Reader.follow_between_messages(
     }
   }
 
-  _ = @span_of(base.request)
+  @check_in_request(base.request)
   (offset, count) = @link_numbers(record, link)
   base.part(offset, i128(count) * link.item_size)
 }
@@ -394,7 +394,7 @@ fn Reader.link_numbers(edit self, record: Message, link: Link) -> (u64, u64) fai
   claim @keeps_bytes_of(old self) and @fetched_once_since(old self)
   claim @has_fetched_all_saved_since(old self) and @has_limits_of(old self)
 
-  _ = @span_of(record.request)
+  @check_in_request(record.request)
   offset = record.field_part(link.offset)
   count = record.field_part(link.count)
 
@@ -461,7 +461,7 @@ pub fn Reader.stream_message<E>(
   claim if fails Error { @is_untouched_since(old self) } except [sink]
   claim if fails Error(_) { buffer == old buffer }
 
-  _ = @span_of(payload.request)
+  @check_in_request(payload.request)
   proof message_is_in_request(payload)
   @scratch.stream_message(payload, edit buffer, sink)
 }
@@ -490,7 +490,7 @@ pub fn Reader.stream_message_into(edit self, payload: Message, edit destination:
     destination[index] == (old destination)[index]
   }
 
-  _ = @span_of(payload.request)
+  @check_in_request(payload.request)
   if payload.size() > destination.size { fail :too_large }
   proof message_is_in_request(payload)
   @scratch.stream_message(payload, edit destination, _ => {})

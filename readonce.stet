@@ -45,7 +45,8 @@ pub type Error =
   // The call needs a byte that was streamed without being saved, or was given back, and so can't be
   // had again. Or a payload holds the same unsaved byte twice.
   | already_streamed
-  // A payload or a message is larger than the place that it was to go, or than 2^56 bytes.
+  // A payload or a message is larger than its destination. Or the pieces to be joined are more than
+  // their room holds, or add up to more than 2^56 bytes.
   | too_large
   // The view or message isn't part of the request that's open. This is the service's own mistake.
   | wrong_request
@@ -185,7 +186,8 @@ pub inline fn Reader.with_bytes<R: Owned, E>(edit self, view: View, use: fn([u8]
   claim scratch.fetched_in_order(view.span) except [use]
   claim if fails Error { @is_untouched_since(old self) } except [use]
 
-  @scratch.with_saved(@span_of(view), use)
+  @check_in_request(view)
+  @scratch.with_saved(view.span, use)
 }
 
 // Saves all of a view's bytes now. That's quicker than fetching a record's fields one by one.
@@ -329,7 +331,7 @@ pub inline fn Reader.follow(edit self, record: View, link: Link, base: View) -> 
     }
   }
 
-  _ = @span_of(base)
+  @check_in_request(base)
   (offset, count) = @link_fields(record, link)
 
   prove every checked: u64 {
@@ -367,7 +369,7 @@ inline fn Reader.link_fields(edit self, record: View, link: Link) -> (u64, u64) 
       or record.field_has(link.count, start, into.size)
   }
 
-  _ = @span_of(record)
+  @check_in_request(record)
   offset_span = record.field_span(link.offset)
   count_span = record.field_span(link.count)
   @scratch.check_both(offset_span, count_span)
@@ -465,7 +467,8 @@ pub fn Reader.stream<E>(edit self, payload: View, edit buffer: [u8], sink: fn([u
   claim if fails Error { @is_untouched_since(old self) } except [sink]
   claim if fails Error(_) { buffer == old buffer }
 
-  @scratch.stream(@span_of(payload), edit buffer, sink)
+  @check_in_request(payload)
+  @scratch.stream(payload.span, edit buffer, sink)
 }
 
 // Streams a payload straight into the start of `destination`, with no buffer between them.
@@ -498,9 +501,9 @@ pub fn Reader.stream_into(edit self, payload: View, edit destination: [u8]) fail
     @is_source_of(payload.start(), destination[..payload.size()])
   }
 
-  span = @span_of(payload)
-  if span.size() > destination.size { fail :too_large }
-  @scratch.stream(span, edit destination, _ => {})
+  @check_in_request(payload)
+  if payload.size() > destination.size { fail :too_large }
+  @scratch.stream(payload.span, edit destination, _ => {})
 }
 
 // Frees the room that a view's saved bytes took. None of its bytes can be read or streamed again in
@@ -522,17 +525,17 @@ pub fn Reader.give_back(edit self, view: View) fails Error uses nothing {
     if (old self).has_used(position) { @has_used(position) }
   }
 
-  @scratch.give_back(@span_of(view))
+  @check_in_request(view)
+  @scratch.give_back(view.span)
 }
 
-// Another Reader's view may have the same id, so the bounds are checked too.
-inline fn Reader.span_of(self, view: View) -> Span fails Error {
+// Fails unless a view is part of the request that's open. Another Reader's view may have the same
+// id, so the bounds are checked too.
+inline fn Reader.check_in_request(self, view: View) fails Error {
   claim succeeds == @accepts(view)
-  claim if succeeds { result == view.span }
 
   is_inside = @request.span.start <= view.span.start and view.span.end <= @request.span.end
   if not (@is_open and view.request_id == @request.request_id and is_inside) { fail :wrong_request }
-  view.span
 }
 
 // These definitions are for claims, and are never compiled. Positions count from the start of the
@@ -552,7 +555,7 @@ pub spec fn Reader.has_open_request(self) -> Bool { @is_open }
 // Whether a view is part of the request that's open.
 pub spec fn Reader.accepts(self, view: View) -> Bool { @is_open and @request.contains(view) }
 
-// Whether this request has saved or streamed a byte.
+// Whether this request has saved a byte, streamed it or given it back.
 pub spec fn Reader.has_used(self, position: Int) -> Bool { @scratch.has_used(position) }
 
 pub spec fn Reader.is_saved(self, position: Int) -> Bool { @scratch.is_saved(position) }

@@ -90,11 +90,13 @@ fn Scratch.save_runs(edit self, places: Places, earlier: ProofOnly<Scratch>) {
   proof ranges.all_is_joined_up(@saved, all, before)
 }
 
-// Counts the places that would have to be fetched, and fails if one has been already.
+inline fn Scratch.check_none_gone_among(self, places: Places) { _ = @count_all_missing(places) }
+
+// Counts the places that would have to be fetched, and fails if one is gone.
 fn Scratch.count_all_missing(self, places: Places) -> Size {
   spec all = places.positions()
 
-  claim if @has_lost_any_of(all) {
+  claim if @is_any_gone_among(all) {
     fails Error.already_streamed
   } else {
     succeeds and @saved.size + result == @saved.size_with_all(all)
@@ -105,7 +107,7 @@ fn Scratch.count_all_missing(self, places: Places) -> Size {
   while rest.next_run() is some(run) {
     invariant identical(before, rest.positions())
     invariant missing >= 0 and missing + @saved.size_with_all(before) == @saved.size_with_all(all)
-    invariant @has_lost_any_of(before) == @has_lost_any_of(all)
+    invariant @is_any_gone_among(before) == @is_any_gone_among(all)
     decreases rest.left()
 
     proof ranges.totals_with_run(@saved, before, run, rest.positions())
@@ -151,7 +153,7 @@ pub fn Scratch.stream_message<E>(
   }
 
   // This comes before the first fetch, since `sink` may fail at any chunk.
-  @mark_streamed(message)
+  @add_payload(message)
 
   var done = 0
   while done < message.size() {
@@ -167,7 +169,7 @@ pub fn Scratch.stream_message<E>(
 }
 
 // Takes a message as one payload.
-fn Scratch.mark_streamed(edit self, message: Message) {
+fn Scratch.add_payload(edit self, message: Message) {
   claim if (old self).refusal_to_stream_message(message) is some(error) {
     fails error and identical(self, old self)
   } else {
@@ -176,10 +178,10 @@ fn Scratch.mark_streamed(edit self, message: Message) {
 
   places = message.places()
   proof same_places_are_judged_alike(self, message.positions(), places.positions())
-  _ = @count_all_missing(places)  // This fails if one of them is gone.
+  @check_none_gone_among(places)
   if @repeats_unsaved(places) { fail Error.already_streamed }
-  if not @streamed.has_room_for_all(places) { fail Error.out_of_scratch(:payloads) }
-  @streamed.add_all(places)
+  if not @payloads.has_room_for_all(places) { fail Error.out_of_scratch(:payloads) }
+  @payloads.add_all(places)
 }
 
 // Whether two of the spans share a byte that isn't saved, which streaming would fetch twice.
@@ -271,7 +273,7 @@ pub fn Scratch.copy_saved(self, message: Message, edit out: [u8]) {
 
 // Why some positions can't be saved as one read, if they can't.
 pub spec fn Scratch.refusal_to_save_all(self, all: SpecSet<Int>) -> Error? {
-  if @has_lost_any_of(all) { return :already_streamed }
+  if @is_any_gone_among(all) { return :already_streamed }
   if @saved.size_with_all(all) > @bytes.capacity() { return :out_of_scratch(:bytes) }
   if @saved.count_with_all(all) > @saved.capacity() { return :out_of_scratch(:ranges) }
   none
@@ -279,12 +281,12 @@ pub spec fn Scratch.refusal_to_save_all(self, all: SpecSet<Int>) -> Error? {
 
 pub spec fn Scratch.refusal_to_stream_message(self, message: Message) -> Error? {
   all = message.positions()
-  if @has_lost_any_of(all) or @is_repeated_in(message) { return :already_streamed }
-  if @streamed.count_with_all(all) > @streamed.capacity() { return :out_of_scratch(:payloads) }
+  if @is_any_gone_among(all) or @is_repeated_in(message) { return :already_streamed }
+  if @payloads.count_with_all(all) > @payloads.capacity() { return :out_of_scratch(:payloads) }
   none
 }
 
-spec fn Scratch.has_lost_any_of(self, all: SpecSet<Int>) -> Bool {
+spec fn Scratch.is_any_gone_among(self, all: SpecSet<Int>) -> Bool {
   any position: Size { all.has(position) and @is_gone(position) }
 }
 
@@ -312,7 +314,7 @@ spec fn Scratch.is_saving(self, earlier: Scratch, all: SpecSet<Int>) -> Bool {
 }
 
 pub spec fn Scratch.has_streamed_all(self, earlier: Scratch, all: SpecSet<Int>) -> Bool {
-  @streamed.is_union_with_all(earlier.streamed, all)
+  @payloads.is_union_with_all(earlier.payloads, all)
     and identical(@saved, earlier.saved)
     and identical(@bytes, earlier.bytes)
 }

@@ -9,9 +9,9 @@ import ./readonce { Error, Limits, Memory }
 // `bytes` has the saved bytes in the order of their positions. So a byte's rank in `saved` is its
 // index there, and any saved span can be lent as one slice.
 //
-// `streamed` has each payload whole, including any saved bytes inside it. Its other bytes are gone.
-// A span that's been given back is there too, as a payload with nothing saved.
-pub type Scratch { saved: RangeSet, bytes: Packed, streamed: RangeSet }
+// `payloads` has each span that's been streamed or given back, whole, including any saved bytes
+// inside it. Its other bytes are gone, which means that they can't be had again in this request.
+pub type Scratch { saved: RangeSet, bytes: Packed, payloads: RangeSet }
   claim @saved.size == @bytes.size
 
 pub fn Scratch.new(limits: Limits) -> Scratch {
@@ -21,7 +21,7 @@ pub fn Scratch.new(limits: Limits) -> Scratch {
   Scratch {
     saved: RangeSet.new(limits.ranges),
     bytes: Packed.new(limits.bytes),
-    streamed: RangeSet.new(limits.payloads),
+    payloads: RangeSet.new(limits.payloads),
   }
 }
 
@@ -31,7 +31,7 @@ pub fn Scratch.clear(edit self) {
 
   @saved.clear()
   @bytes.clear()
-  @streamed.clear()
+  @payloads.clear()
 }
 
 // How much of each limit is in use.
@@ -39,8 +39,8 @@ pub fn Scratch.used(self) -> Limits {
   claim @is_counted_by(result)
 
   proof ranges.totals(@saved)
-  proof ranges.totals(@streamed)
-  Limits { bytes: @saved.size, ranges: @saved.count, payloads: @streamed.count }
+  proof ranges.totals(@payloads)
+  Limits { bytes: @saved.size, ranges: @saved.count, payloads: @payloads.count }
 }
 
 // Fetches those of a span's bytes that aren't saved yet, and lends all of them to `use`.
@@ -76,7 +76,7 @@ inline fn Scratch.save(edit self, span: Span) -> Size {
 
   if gap.span == span {
     // This is the usual first read, which needs no loop.
-    if @streamed.overlaps(span) { fail Error.already_streamed }
+    if @payloads.overlaps(span) { fail Error.already_streamed }
     @check_room(span, span.size())
     @fetch_gap(gap, span.size())
     return gap.rank
@@ -144,7 +144,7 @@ inline fn Scratch.plainly_takes(self, a: Span, b: Span) -> Bool {
   proof ranges.bounds_with_both(@saved, a, b)
   a.size() + b.size() <= @bytes.spare()
     and @saved.spare_ranges() >= 2
-    and not (@streamed.overlaps(a) or @streamed.overlaps(b))
+    and not (@payloads.overlaps(a) or @payloads.overlaps(b))
 }
 
 fn Scratch.check_by_counting(self, a: Span, b: Span) {
@@ -222,13 +222,13 @@ pub fn Scratch.stream<E>(edit self, span: Span, edit buffer: [u8], sink: fn([u8]
       and @is_source_of(span.start, buffer[..span.size()])
   }
 
-  proof ranges.count_with_span(@streamed, span)
+  proof ranges.count_with_span(@payloads, span)
   if span.is_empty() { return }
-  _ = @count_missing(span)  // This fails if part of the span is gone.
-  if not @streamed.has_room_for(span) { fail Error.out_of_scratch(:payloads) }
+  @check_none_gone(span)
+  if not @payloads.has_room_for(span) { fail Error.out_of_scratch(:payloads) }
 
   // This comes before the first fetch, since `sink` may fail at any chunk.
-  @streamed.add(span)
+  @payloads.add(span)
 
   var start = span.start
   while start < span.end {
@@ -287,13 +287,13 @@ pub fn Scratch.give_back(edit self, span: Span) {
     @used().bytes == (old self).used().bytes - (old self).saved_in(span)
   }
 
-  proof ranges.count_with_span(@streamed, span)
+  proof ranges.count_with_span(@payloads, span)
   proof ranges.count_without_span(@saved, span)
   if span.is_empty() { return }
   if not @saved.has_room_without(span) { fail Error.out_of_scratch(:ranges) }
-  if not @streamed.has_room_for(span) { fail Error.out_of_scratch(:payloads) }
+  if not @payloads.has_room_for(span) { fail Error.out_of_scratch(:payloads) }
 
-  @streamed.add(span)
+  @payloads.add(span)
   freed = @saved.remove(span)
   @bytes.remove(freed.start, freed.size())
   proof ranges.size_without_span(@saved, old @saved, span)
@@ -304,9 +304,11 @@ pub fn Scratch.give_back(edit self, span: Span) {
   }
 }
 
+inline fn Scratch.check_none_gone(self, span: Span) { _ = @count_missing(span) }
+
 // Counts the bytes of a span that would have to be fetched, and fails if one is gone.
 fn Scratch.count_missing(self, span: Span) -> Size {
-  claim if @has_lost_any(span) {
+  claim if @is_any_gone_in(span) {
     fails Error.already_streamed
   } else {
     succeeds and result == @saved.lacking(span.start, span.end)
@@ -320,7 +322,7 @@ fn Scratch.count_missing(self, span: Span) -> Size {
     invariant missing == @saved.lacking(span.start, rest.start)
 
     gap = @saved.first_gap(rest)
-    if not gap.span.is_empty() and @streamed.overlaps(gap.span) { fail Error.already_streamed }
+    if not gap.span.is_empty() and @payloads.overlaps(gap.span) { fail Error.already_streamed }
     proof ranges.gap_is_counted(@saved, span, rest.start, gap.span)
     missing += gap.span.size()
     rest = rest.after(gap.span)
@@ -331,8 +333,9 @@ fn Scratch.count_missing(self, span: Span) -> Size {
 
 // The claims above are written in terms of these definitions, which are never compiled.
 
+// Whether a byte is saved or gone.
 pub spec fn Scratch.has_used(self, position: Int) -> Bool {
-  @saved.has(position) or @streamed.has(position)
+  @saved.has(position) or @payloads.has(position)
 }
 
 pub spec fn Scratch.is_saved(self, position: Int) -> Bool { @saved.has(position) }
@@ -403,11 +406,12 @@ spec fn Scratch.holds_what_was_fetched(self) -> Bool {
   }
 }
 
+// Whether a byte was streamed without being saved, or was given back.
 spec fn Scratch.is_gone(self, position: Int) -> Bool {
-  @streamed.has(position) and not @saved.has(position)
+  @payloads.has(position) and not @saved.has(position)
 }
 
-spec fn Scratch.has_lost_any(self, span: Span) -> Bool {
+spec fn Scratch.is_any_gone_in(self, span: Span) -> Bool {
   any position in span.start..span.end { @is_gone(position) }
 }
 
@@ -417,7 +421,7 @@ pub spec fn Scratch.touches_gone(self, span: Span) -> Bool {
 
 // Why a span can't be saved, if it can't.
 pub spec fn Scratch.refusal_to_save(self, span: Span) -> Error? {
-  if @has_lost_any(span) { return :already_streamed }
+  if @is_any_gone_in(span) { return :already_streamed }
   if @saved.size_with(span) > @bytes.capacity() { return :out_of_scratch(:bytes) }
   if @saved.count_with(span) > @saved.capacity() { return :out_of_scratch(:ranges) }
   none
@@ -425,21 +429,21 @@ pub spec fn Scratch.refusal_to_save(self, span: Span) -> Error? {
 
 // Why two spans can't be saved as one read, if they can't.
 pub spec fn Scratch.refusal_to_save_both(self, a: Span, b: Span) -> Error? {
-  if @has_lost_any(a) or @has_lost_any(b) { return :already_streamed }
+  if @is_any_gone_in(a) or @is_any_gone_in(b) { return :already_streamed }
   if @saved.size_with_both(a, b) > @bytes.capacity() { return :out_of_scratch(:bytes) }
   if @saved.count_with_both(a, b) > @saved.capacity() { return :out_of_scratch(:ranges) }
   none
 }
 
 pub spec fn Scratch.refusal_to_stream(self, span: Span) -> Error? {
-  if @has_lost_any(span) { return :already_streamed }
-  if @streamed.count_with(span) > @streamed.capacity() { return :out_of_scratch(:payloads) }
+  if @is_any_gone_in(span) { return :already_streamed }
+  if @payloads.count_with(span) > @payloads.capacity() { return :out_of_scratch(:payloads) }
   none
 }
 
 pub spec fn Scratch.refusal_to_give_back(self, span: Span) -> Error? {
   if @saved.count_without(span) > @saved.capacity() { return :out_of_scratch(:ranges) }
-  if @streamed.count_with(span) > @streamed.capacity() { return :out_of_scratch(:payloads) }
+  if @payloads.count_with(span) > @payloads.capacity() { return :out_of_scratch(:payloads) }
   none
 }
 
@@ -449,7 +453,7 @@ pub spec fn Scratch.saved_in(self, span: Span) -> Int { @saved.members(span.star
 // All of a span is gone, and every other byte is as it was.
 pub spec fn Scratch.has_given_back(self, earlier: Scratch, span: Span) -> Bool {
   @saved.is_difference_of(earlier.saved, span)
-    and @streamed.is_union_of(earlier.streamed, span)
+    and @payloads.is_union_of(earlier.payloads, span)
     and @bytes.capacity() == earlier.bytes.capacity()
     and every position: Size, byte: u8 {
       @holds(position, byte) == (earlier.holds(position, byte) and not span.has(position))
@@ -464,11 +468,11 @@ pub spec fn Scratch.has_saved(self, earlier: Scratch, span: Span) -> Bool {
 }
 
 pub spec fn Scratch.has_same_payloads_as(self, earlier: Scratch) -> Bool {
-  identical(@streamed, earlier.streamed)
+  identical(@payloads, earlier.payloads)
 }
 
 pub spec fn Scratch.has_streamed(self, earlier: Scratch, span: Span) -> Bool {
-  @streamed.is_union_of(earlier.streamed, span)
+  @payloads.is_union_of(earlier.payloads, span)
     and identical(@saved, earlier.saved)
     and identical(@bytes, earlier.bytes)
 }
@@ -476,19 +480,19 @@ pub spec fn Scratch.has_streamed(self, earlier: Scratch, span: Span) -> Bool {
 pub spec fn Scratch.is_counted_by(self, used: Limits) -> Bool {
   used.bytes == @saved.members(0, position_limit)
     and used.ranges == @saved.runs(0, position_limit)
-    and used.payloads == @streamed.runs(0, position_limit)
+    and used.payloads == @payloads.runs(0, position_limit)
 }
 
 pub spec fn Scratch.has_limits(self, limits: Limits) -> Bool {
   @bytes.capacity() == limits.bytes
     and @saved.capacity() == limits.ranges
-    and @streamed.capacity() == limits.payloads
+    and @payloads.capacity() == limits.payloads
 }
 
 pub spec fn Scratch.has_limits_of(self, earlier: Scratch) -> Bool {
   @bytes.capacity() == earlier.bytes.capacity()
     and @saved.capacity() == earlier.saved.capacity()
-    and @streamed.capacity() == earlier.streamed.capacity()
+    and @payloads.capacity() == earlier.payloads.capacity()
 }
 
 // None of these bytes had been used, and none has been fetched since.

@@ -13,7 +13,7 @@ pub proof fn small_span_is_taken(scratch: Scratch, limits: Limits, span: Span) {
 
   ranges.size_with_span(scratch.saved, span)
   ranges.count_with_span(scratch.saved, span)
-  ranges.count_with_span(scratch.streamed, span)
+  ranges.count_with_span(scratch.payloads, span)
 }
 
 // A span that touches what's gone shares its entry, and can't cut a saved range in two.
@@ -23,7 +23,7 @@ pub proof fn gone_span_is_taken(scratch: Scratch, span: Span) {
   }
 
   ranges.count_without_span(scratch.saved, span)
-  ranges.count_with_span(scratch.streamed, span)
+  ranges.count_with_span(scratch.payloads, span)
 }
 
 // The first span to be given back takes one entry, and cuts no range if none goes on past it.
@@ -34,7 +34,7 @@ pub proof fn first_span_is_taken(scratch: Scratch, earlier: Scratch, limits: Lim
   claim scratch.refusal_to_give_back(span) is none
 
   ranges.count_without_span(scratch.saved, span)
-  ranges.count_with_span(scratch.streamed, span)
+  ranges.count_with_span(scratch.payloads, span)
 }
 
 pub proof fn saving_uses_little(now: Scratch, earlier: Scratch, span: Span) {
@@ -68,7 +68,7 @@ pub proof fn other_fits_next(now: Scratch, earlier: Scratch, saved: Span, other:
 pub proof fn same_places_are_judged_alike(scratch: Scratch, a: SpecSet<Int>, b: SpecSet<Int>) {
   require every position: Int { a.has(position) == b.has(position) }
   claim scratch.refusal_to_save_all(a) == scratch.refusal_to_save_all(b)
-  claim scratch.streamed.count_with_all(a) == scratch.streamed.count_with_all(b)
+  claim scratch.payloads.count_with_all(a) == scratch.payloads.count_with_all(b)
 
   ranges.totals_with_same(scratch.saved, a, b)
 }
