@@ -1,6 +1,6 @@
 // A set of positions, kept as sorted ranges in a table of fixed size. Ranges that touch are merged.
 
-part proofs/counting, proofs/removing, proofs/runs
+part links/view_ranges, proofs/counting, proofs/removing, proofs/runs
 
 import ./places { Places, has_none, splits_at }
 
@@ -114,16 +114,6 @@ pub inline fn RangeSet.has_room_for(self, span: Span) -> Bool {
   index = @first_ending_after(span.start - 1)
   prove if index < @count { @has(max(@ranges[index].start, span.start - 1)) }
   index < @count and @ranges[index].start <= span.end
-}
-
-// Whether the table has room for two spans that have space between them. It may have room for both
-// and not for one of them alone, if the other joins ranges together.
-pub fn RangeSet.has_room_for_both(self, a: Span, b: Span) -> Bool {
-  proved require a.is_apart_from(b)
-  claim result == (@count_with_both(a, b) <= @capacity())
-
-  proof totals_with_both(self, a, b)
-  @spare_ranges() + @count_touching(a) + @count_touching(b) >= 2
 }
 
 // Whether the table has room for all of these places, once they've been merged with its ranges.
@@ -314,11 +304,6 @@ inline fn RangeSet.first_ending_after(self, position: Int) -> Size {
 
 pub spec fn Span.has(self, position: Int) -> Bool { @start <= position < @end }
 
-// Neither is empty, and there's space between them.
-pub spec fn Span.is_apart_from(self, other: Span) -> Bool {
-  @start < @end and other.start < other.end and (@end < other.start or other.end < @start)
-}
-
 pub spec fn RangeSet.has(self, position: Int) -> Bool {
   any i in 0..@count { @ranges[i].start <= position < @ranges[i].end }
 }
@@ -396,29 +381,7 @@ spec fn RangeSet.starts_run_without(self, span: Span, position: Int) -> Bool {
   @has(position) and not span.has(position) and (span.has(position - 1) or not @has(position - 1))
 }
 
-// The counts of positions and of runs, with two spans added.
-
-pub spec fn RangeSet.size_with_both(self, a: Span, b: Span) -> Int {
-  opaque
-
-  range_list(0, position_limit).count(position => @has_with_both(a, b, position))
-}
-
-pub spec fn RangeSet.count_with_both(self, a: Span, b: Span) -> Int {
-  opaque
-
-  range_list(0, position_limit).count(position => @starts_run_with_both(a, b, position))
-}
-
-spec fn RangeSet.starts_run_with_both(self, a: Span, b: Span, position: Int) -> Bool {
-  @has_with_both(a, b, position) and not @has_with_both(a, b, position - 1)
-}
-
-pub spec fn RangeSet.has_with_both(self, a: Span, b: Span, position: Int) -> Bool {
-  @has(position) or a.has(position) or b.has(position)
-}
-
-// And with any positions added.
+// The counts of positions and of runs, with any positions added.
 
 pub spec fn RangeSet.size_with_all(self, all: SpecSet<Int>) -> Int {
   opaque

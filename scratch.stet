@@ -1,6 +1,6 @@
 // The record of what one request has fetched. Only this module fetches shared bytes.
 
-part scattered, proofs/room, proofs/values
+part scattered, links/view_scratch, proofs/room, proofs/values
 
 import ./packed { Packed }
 import ./ranges { Gap, RangeSet, Span, position_limit }
@@ -127,43 +127,6 @@ fn Scratch.save_gaps(edit self, span: Span) {
     prove @saved.has(gap.span.end - 1)
     rest = rest.after(gap.span)
   }
-}
-
-// Judges two spans as one read, and fails unless both can be saved. Then at least one of them fits
-// by itself, and the other does once that one is saved.
-pub inline fn Scratch.check_both(self, a: Span, b: Span) {
-  claim if @refusal_to_save_both(a, b) is some(error) { fails error } else { succeeds }
-
-  if not @plainly_takes(a, b) { @check_by_counting(a, b) }
-}
-
-// Whether two spans would fit even if each byte and range were new. That's usual, and quick to see.
-inline fn Scratch.plainly_takes(self, a: Span, b: Span) -> Bool {
-  claim if result { @refusal_to_save_both(a, b) is none }
-
-  proof ranges.bounds_with_both(@saved, a, b)
-  a.size() + b.size() <= @bytes.spare()
-    and @saved.spare_ranges() >= 2
-    and not (@payloads.overlaps(a) or @payloads.overlaps(b))
-}
-
-fn Scratch.check_by_counting(self, a: Span, b: Span) {
-  claim if @refusal_to_save_both(a, b) is some(error) { fails error } else { succeeds }
-
-  if a.joined(b) is some(both) {
-    proof ranges.totals_with_joined(@saved, a, b, both)
-    proof ranges.size_with_span(@saved, both)
-    proof ranges.count_with_span(@saved, both)
-    if not both.is_empty() { @check_room(both, @count_missing(both)) }
-    return
-  }
-
-  proof ranges.totals_with_both(@saved, a, b)
-  proof ranges.size_with_span(@saved, a)
-  proof ranges.size_with_span(@saved, b)
-  missing = @count_missing(a) + @count_missing(b)
-  if missing > @bytes.spare() { fail Error.out_of_scratch(:bytes) }
-  if not @saved.has_room_for_both(a, b) { fail Error.out_of_scratch(:ranges) }
 }
 
 pub inline fn Scratch.has_range_for(self, span: Span) -> Bool { @saved.has_room_for(span) }
@@ -424,14 +387,6 @@ pub spec fn Scratch.refusal_to_save(self, span: Span) -> Error? {
   if @is_any_gone_in(span) { return :already_streamed }
   if @saved.size_with(span) > @bytes.capacity() { return :out_of_scratch(:bytes) }
   if @saved.count_with(span) > @saved.capacity() { return :out_of_scratch(:ranges) }
-  none
-}
-
-// Why two spans can't be saved as one read, if they can't.
-pub spec fn Scratch.refusal_to_save_both(self, a: Span, b: Span) -> Error? {
-  if @is_any_gone_in(a) or @is_any_gone_in(b) { return :already_streamed }
-  if @saved.size_with_both(a, b) > @bytes.capacity() { return :out_of_scratch(:bytes) }
-  if @saved.count_with_both(a, b) > @saved.capacity() { return :out_of_scratch(:ranges) }
   none
 }
 

@@ -103,69 +103,6 @@ proof fn count_with_merged(set: RangeSet, span: Span, first: Int, end: Int) {
   runs_below(set, min(span.end + 1, position_limit), end)
 }
 
-proof fn totals_with_both_below(set: RangeSet, a: Span, b: Span, end: Int) {
-  require end >= 0, a.is_apart_from(b)
-  decreases end
-  claim range_list(0, end).count(position => set.has_with_both(a, b, position))
-      + set.members(0, end)
-    == range_list(0, end).count(position => set.has(position) or a.has(position))
-      + range_list(0, end).count(position => set.has(position) or b.has(position))
-  claim range_list(0, end).count(position => set.starts_run_with_both(a, b, position))
-      + set.runs(0, end)
-    == range_list(0, end).count(position => set.starts_run_with(a, position))
-      + range_list(0, end).count(position => set.starts_run_with(b, position))
-
-  if end > 0 { totals_with_both_below(set, a, b, end - 1) }
-}
-
-// Spans that are apart each change the totals by as much as they would alone.
-pub proof fn totals_with_both(set: RangeSet, a: Span, b: Span) {
-  require a.is_apart_from(b)
-  claim set.size_with_both(a, b) == set.size_with(a) + set.size_with(b) - set.size
-  claim set.count_with_both(a, b) == set.count_with(a) + set.count_with(b) - set.count
-  claim set.count_with(a) <= set.count + 1 and set.count_with(b) <= set.count + 1
-
-  totals(set)
-  totals_with_both_below(set, a, b, position_limit)
-  count_with_span(set, a)
-  count_with_span(set, b)
-}
-
-pub proof fn totals_with_joined(set: RangeSet, a: Span, b: Span, both: Span) {
-  require a.joined(b) == both
-  claim set.size_with_both(a, b) == set.size_with(both)
-  claim set.count_with_both(a, b) == set.count_with(both)
-
-  prove every position: Int { both.has(position) == (a.has(position) or b.has(position)) }
-}
-
-// Two spans add no more positions than they have, and at most two runs. If `a` joins no range, then
-// `b` by itself needs no more of the table than is used now or with both.
-pub proof fn bounds_with_both(set: RangeSet, a: Span, b: Span) {
-  claim set.size_with_both(a, b) <= set.size + a.size() + b.size()
-  claim set.count_with_both(a, b) <= set.count + 2
-  claim if not set.touches(a) {
-    set.count_with(b) <= max(set.count, set.count_with_both(a, b))
-  }
-
-  size_with_span(set, a)
-  size_with_span(set, b)
-  count_with_span(set, a)
-  count_with_span(set, b)
-  if a.joined(b) is some(both) {
-    totals_with_joined(set, a, b, both)
-    size_with_span(set, both)
-    count_with_span(set, both)
-  } else {
-    totals_with_both(set, a, b)
-  }
-}
-
-pub proof fn order_is_ignored(set: RangeSet, a: Span, b: Span) {
-  claim set.size_with_both(a, b) == set.size_with_both(b, a)
-  claim set.count_with_both(a, b) == set.count_with_both(b, a)
-}
-
 // A span adds no more positions than it has, and at most one run.
 pub proof fn growth_is_bounded(now: RangeSet, earlier: RangeSet, span: Span) {
   require now.is_union_of(earlier, span)

@@ -44,37 +44,6 @@ pub proof fn small_view_is_taken(reader: Reader, limits: Limits, view: View) {
   scratch.small_span_is_taken(reader.scratch, limits, view.span)
 }
 
-// If a link's fields fit together, they can be read in one order or the other.
-proof fn one_field_fits_first(reader: Reader, record: View, link: Link, offset_span: Span) {
-  require reader.refusal_to_follow(record, link, record) is none
-  require record.bytes_of(link.offset) is some(view) and view.span == offset_span
-  claim if reader.scratch.has_range_for(offset_span) {
-    reader.takes_in_turn(record, link.offset, link.count)
-  } else {
-    reader.takes_in_turn(record, link.count, link.offset)
-  }
-
-  if record.bytes_of(link.count) is some(count) {
-    scratch.one_fits_first(reader.scratch, offset_span, count.span)
-  }
-}
-
-proof fn second_field_fits(
-  now: Reader,
-  earlier: Reader,
-  record: View,
-  first: Field,
-  second: Field,
-) {
-  require earlier.takes_in_turn(record, first, second), now.has_saved_field(earlier, record, first)
-  require now.request == earlier.request, now.is_open == earlier.is_open
-  claim now.refusal_of_field(record, second) is none
-
-  if record.bytes_of(first) is some(a) and record.bytes_of(second) is some(b) {
-    scratch.other_fits_next(now.scratch, earlier.scratch, a.span, b.span)
-  }
-}
-
 proof fn bytes_in_message_have_one_value(reader: Reader, part: Message, a: [u8], b: [u8]) {
   require a.size == b.size, reader.holds_in(part, 0, a), reader.holds_in(part, 0, b)
   claim a == b

@@ -45,26 +45,6 @@ pub proof fn saving_uses_little(now: Scratch, earlier: Scratch, span: Span) {
   ranges.growth_is_bounded(now.saved, earlier.saved, span)
 }
 
-// If two spans fit together, then one of them fits alone.
-pub proof fn one_fits_first(scratch: Scratch, a: Span, b: Span) {
-  claim if scratch.refusal_to_save_both(a, b) is none {
-    scratch.refusal_to_save(if scratch.has_range_for(a) { a } else { b }) is none
-  }
-
-  claim scratch.refusal_to_save_both(a, b) == scratch.refusal_to_save_both(b, a)
-
-  ranges.bounds_with_both(scratch.saved, a, b)
-  ranges.order_is_ignored(scratch.saved, a, b)
-  ranges.count_with_span(scratch.saved, a)
-}
-
-// Once that one has been saved, the other fits too.
-pub proof fn other_fits_next(now: Scratch, earlier: Scratch, saved: Span, other: Span) {
-  require now.has_saved(earlier, saved)
-  require earlier.refusal_to_save_both(saved, other) is none
-  claim now.refusal_to_save(other) is none
-}
-
 pub proof fn same_places_are_judged_alike(scratch: Scratch, a: SpecSet<Int>, b: SpecSet<Int>) {
   require every position: Int { a.has(position) == b.has(position) }
   claim scratch.refusal_to_save_all(a) == scratch.refusal_to_save_all(b)
