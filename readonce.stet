@@ -8,7 +8,8 @@
 
 pub module
 
-part messages, links/message, links/view, proofs/layout, proofs/lemmas, specs/messages, specs/views
+part messages, links/message, links/view, specs/messages, specs/views
+part proofs/layout, proofs/one_value, proofs/reader_limits, proofs/stability
 
 import ./ranges { Span }
 import ./scratch { Scratch }

@@ -1,6 +1,6 @@
 // The record of what one request has fetched. Only this module fetches shared bytes.
 
-part scattered, links/view_scratch, proofs/room, proofs/values
+part scratch_messages, links/view_scratch, proofs/scratch_limits, proofs/values
 
 import ./packed { Packed }
 import ./ranges { Gap, RangeSet, Span, position_limit }

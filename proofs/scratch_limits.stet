@@ -1,4 +1,4 @@
-// Lemmas that show that the scratch space takes a span whenever it plainly has room.
+// Lemmas that show that the scratch space takes whatever fits its limits.
 
 part of scratch
 

@@ -1,4 +1,5 @@
-// Saves and streams messages. Each call is judged whole before any of it is fetched.
+// How the scratch space saves and streams a message, for the calls in messages.stet. Each call is
+// judged whole before any of it is fetched.
 
 part of scratch
 
