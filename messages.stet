@@ -26,16 +26,17 @@ pub fn Room.message(self) -> Message {
     request: @request,
     pieces: @pieces[..@count],
     by_place: @by_place[..@count],
-    window: View { ..@request, span: Span { start: 0, end: @size } },
+    window: Span { start: 0, end: @size },
   }
 }
 
 // Some pieces of one request, laid end to end, or a part of those. Like a View, it holds no bytes.
 //
 // `by_place` has the same pieces as `pieces`, in the order that they start in the shared memory.
-// `window` says which of their bytes this is, and counts from the start of the first piece.
-pub type Message { request: View, pieces: [Piece], by_place: [Piece], window: View }
-  claim is_laid_out(@pieces, @by_place, @request.span, @window.span.end)
+// `window` says which of their bytes this is. It counts from the start of the first piece, and so
+// isn't a place in the shared memory.
+pub type Message { request: View, pieces: [Piece], by_place: [Piece], window: Span }
+  claim is_laid_out(@pieces, @by_place, @request.span, @window.end)
 
 pub fn Message.size(self) -> Size { @window.size() }
 
@@ -45,7 +46,7 @@ pub inline fn Message.part(self, at: i128, size: i128) -> Message fails Error {
   claim succeeds == (at >= 0 and size >= 0 and at + size <= @size())
   claim if succeeds { result.is_part_of(self, at, size) }
 
-  Message { ..self, window: @window.part(at, size) }
+  Message { ..self, window: narrow(@window, at, size) }
 }
 
 // Returns everything from offset `at` on.
@@ -54,7 +55,8 @@ pub fn Message.rest(self, at: i128) -> Message fails Error {
   claim succeeds == (0 <= at <= @size())
   claim if succeeds { result.is_part_of(self, at, @size() - at) }
 
-  Message { ..self, window: @window.rest(at) }
+  if not (0 <= at <= @size()) { fail :out_of_bounds }
+  @part(at, @size() - at)
 }
 
 // Where the byte at offset `at` lies, along with the rest of its piece that's in this message.
@@ -64,12 +66,12 @@ internal fn Message.span_at(self, at: Size) -> Span {
   claim @request.start() <= result.start and result.end <= @request.end()
   claim at + result.size() == @size() or @is_between_pieces(at + result.size())
 
-  offset = @window.span.start + at
+  offset = @window.start + at
   index = @pieces.partition_point(other => other.at <= offset) - 1
   piece = @pieces[index]
   Span {
     start: piece.span.start + (offset - piece.at),
-    end: min(piece.span.end, piece.span.start + (@window.span.end - piece.at)),
+    end: min(piece.span.end, piece.span.start + (@window.end - piece.at)),
   }
 }
 
@@ -82,7 +84,7 @@ internal fn Message.places(self) -> Places {
   done = @list_spans(edit listed)
   if done == @size() { return listed }
   proof other_pieces_have_the_rest(self, done)
-  listed.with_window(@by_place, Span { ..@window.span, start: @window.span.start + done })
+  listed.with_window(@by_place, Span { ..@window, start: @window.start + done })
 }
 
 // Lists this message's spans for as long as there's room, and returns how many bytes those have.

@@ -52,6 +52,7 @@ pub const max_listed = 16
 //
 // A few are listed one by one, with the lowest last, so a small call doesn't depend on the size of
 // its message. The others are those of `by_place` that start in `window`, up to where that ends.
+// Like a piece's `at`, the window counts from the start of the message.
 pub type Places {
   listed: [Span; max_listed],
   pub readonly count: Size,

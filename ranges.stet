@@ -4,7 +4,8 @@ part links/view_ranges, proofs/counting, proofs/removing, proofs/runs
 
 import ./places { Places, has_none, splits_at }
 
-// The positions from `start` up to, but not including, `end`.
+// The positions from `start` up to, but not including, `end`. They're in the shared memory, unless
+// whatever holds or returns the span says otherwise.
 pub data Span { start: Size, end: Size } where start <= end
 
 pub fn Span.empty() -> Span { Span { start: 0, end: 0 } }

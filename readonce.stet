@@ -91,9 +91,7 @@ pub inline fn View.part(self, at: i128, size: i128) -> View fails Error {
 
   claim if succeeds { @contains(result) }
 
-  if not (0 <= at <= @size() and 0 <= size <= @size() - at) { fail :out_of_bounds }
-  start = @span.start + Int(at)
-  View { ..self, span: Span { start, end: start + Int(size) } }
+  View { ..self, span: narrow(@span, at, size) }
 }
 
 // Returns everything from offset `at` on.
@@ -433,4 +431,11 @@ inline fn Reader.check_in_request(self, view: View) fails Error {
 
   is_inside = @request.span.start <= view.span.start and view.span.end <= @request.span.end
   if not (@is_open and view.request_id == @request.request_id and is_inside) { fail :wrong_request }
+}
+
+// Returns the `size` positions at offset `at` of a view's span, or of a message's window.
+inline fn narrow(whole: Span, at: i128, size: i128) -> Span fails Error {
+  if not (0 <= at <= whole.size() and 0 <= size <= whole.size() - at) { fail :out_of_bounds }
+  start = whole.start + Int(at)
+  Span { start, end: start + Int(size) }
 }

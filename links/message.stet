@@ -46,7 +46,7 @@ fn Message.field_part(self, field: Field) -> Message fails Error {
 
   claim if succeeds { result.size() <= 8 and result.request == @request }
 
-  Message { ..self, window: View { ..@window, span: @window.field_span(field) } }
+  Message { ..self, window: field.span_in(@window) }
 }
 
 // Works out a field's number from its part of a message, which has been saved.

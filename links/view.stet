@@ -30,8 +30,8 @@ inline fn Reader.link_numbers_in_view(edit self, record: View, link: Link) -> (u
   }
 
   @check_in_request(record)
-  offset_span = record.field_span(link.offset)
-  count_span = record.field_span(link.count)
+  offset_span = link.offset.span_in(record.span)
+  count_span = link.count.span_in(record.span)
   @scratch.check_both(offset_span, count_span)
   proof one_field_fits_first(self, record, link, offset_span)
 
@@ -42,20 +42,21 @@ inline fn Reader.link_numbers_in_view(edit self, record: View, link: Link) -> (u
   (numbers.1, numbers.0)
 }
 
-// Where a field of this record is. A fixed number has no bytes.
-inline fn View.field_span(self, field: Field) -> Span fails Error {
-  claim if @bytes_of(field) is some(view) {
-    succeeds and result == view.span
+// Where a field is in its record, which is a view's span or a message's window. A fixed number has
+// no bytes.
+inline fn Field.span_in(self, record: Span) -> Span fails Error {
+  claim if @inner_span_of(record) is some(span) {
+    succeeds and result == span
   } else {
     fails :out_of_bounds
   }
 
-  match field {
-    :fixed(_) => @part(0, 0).span
-    :u8(at) => @part(at, 1).span
-    :le16(at) | :be16(at) => @part(at, 2).span
-    :le32(at) | :be32(at) => @part(at, 4).span
-    :le64(at) | :be64(at) => @part(at, 8).span
+  match self {
+    :fixed(_) => narrow(record, 0, 0)
+    :u8(at) => narrow(record, at, 1)
+    :le16(at) | :be16(at) => narrow(record, at, 2)
+    :le32(at) | :be32(at) => narrow(record, at, 4)
+    :le64(at) | :be64(at) => narrow(record, at, 8)
   }
 }
 

@@ -9,7 +9,7 @@ proof fn offset_is_in_piece(pieces: [Piece], index: Int, offset: Int) {
 }
 
 proof fn pieces_have_their_bytes(message: Message) {
-  require message.window.span.start == 0
+  require message.window.start == 0
   claim every index in 0..message.pieces.size {
     message.has_span_at(message.pieces[index].at, message.pieces[index].span)
   }
@@ -39,7 +39,7 @@ internal proof fn span_is_counted(message: Message, at: Int, span: Span) {
 // From a boundary between pieces on, counting bytes is the same as counting pieces.
 proof fn pieces_are_counted(message: Message, at: Int, window: Span, position: Int) {
   require at >= 0, message.is_between_pieces(at)
-  require window.start == message.window.span.start + at, window.end <= message.window.span.end
+  require window.start == message.window.start + at, window.end <= message.window.end
   decreases window.end
   claim message.times_below(at + window.size(), position)
     == message.times_below(at, position)
@@ -60,7 +60,7 @@ proof fn pieces_are_counted(message: Message, at: Int, window: Span, position: I
 }
 
 proof fn other_pieces_have_the_rest(message: Message, at: Int) {
-  spec rest = Span { ..message.window.span, start: message.window.span.start + at }
+  spec rest = Span { ..message.window, start: message.window.start + at }
 
   require 0 <= at <= message.size(), message.is_between_pieces(at)
 

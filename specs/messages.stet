@@ -11,9 +11,7 @@ pub spec fn Message.joined_in(self) -> View { @request }
 pub spec fn Reader.accepts_message(self, message: Message) -> Bool { @accepts(message.request) }
 
 // Where the byte at offset `at` is in the shared memory.
-pub spec fn Message.position_of(self, at: Int) -> Int {
-  position_in(@pieces, @window.span.start + at)
-}
+pub spec fn Message.position_of(self, at: Int) -> Int { position_in(@pieces, @window.start + at) }
 
 spec fn position_in(pieces: [Piece], offset: Int) -> Int {
   opaque
@@ -36,7 +34,7 @@ pub spec fn Message.is_part_of(self, whole: Message, at: Int, size: Int) -> Bool
     and @size() == size
     and @request == whole.request
     and identical(@pieces, whole.pieces)
-    and @window.span.start == whole.window.span.start + at
+    and @window.start == whole.window.start + at
 }
 
 // How many of the first `end` bytes are at a position.
@@ -61,12 +59,12 @@ pub spec fn Message.positions(self) -> SpecSet<Int> {
 
 // The `size` bytes at offset `at`, or none if any of them is outside this message.
 pub spec fn Message.inner(self, at: Int, size: Int) -> Message? {
-  Message { ..self, window: try @window.inner(at, size) }
+  Message { ..self, window: try inner_span(@window, at, size) }
 }
 
 // A field's bytes, or none if any of them is outside this message. A fixed number has no bytes.
 pub spec fn Message.bytes_of(self, field: Field) -> Message? {
-  Message { ..self, window: try @window.bytes_of(field) }
+  Message { ..self, window: try field.inner_span_of(@window) }
 }
 
 spec fn Field.size(self) -> Int {
@@ -182,9 +180,7 @@ pub spec fn has_fetched_only_link(record: Message, link: Link) -> Bool {
 
 // No piece has bytes on both sides of this offset.
 spec fn Message.is_between_pieces(self, at: Int) -> Bool {
-  every piece in @pieces {
-    not (piece.at < @window.span.start + at < end_of_piece(piece))
-  }
+  every piece in @pieces { not (piece.at < @window.start + at < end_of_piece(piece)) }
 }
 
 // The pieces are inside the request and have at least `size` bytes, and `by_place` has them sorted.

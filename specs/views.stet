@@ -107,8 +107,12 @@ pub spec fn Reader.saved_in(self, view: View) -> Int { @scratch.saved_in(view.sp
 
 // The `size` bytes at offset `at`, or none if any of them is outside this view.
 pub spec fn View.inner(self, at: Int, size: Int) -> View? {
-  if at < 0 or size < 0 or at + size > @end() - @start() { return none }
-  View { ..self, span: Span { start: @start() + at, end: @start() + at + size } }
+  View { ..self, span: try inner_span(@span, at, size) }
+}
+
+spec fn inner_span(whole: Span, at: Int, size: Int) -> Span? {
+  if at < 0 or size < 0 or at + size > whole.end - whole.start { return none }
+  Span { start: whole.start + at, end: whole.start + at + size }
 }
 
 pub spec fn Reader.refusal_to_read(self, record: View, at: Int, size: Int) -> Error? {
@@ -127,12 +131,16 @@ pub spec fn Reader.refusal_of_field(self, record: View, field: Field) -> Error? 
 
 // A field's bytes, or none if any of them is outside this view. A fixed number has no bytes.
 pub spec fn View.bytes_of(self, field: Field) -> View? {
-  match field {
-    :fixed(_) => @inner(0, 0)
-    :u8(at) => @inner(at, 1)
-    :le16(at) | :be16(at) => @inner(at, 2)
-    :le32(at) | :be32(at) => @inner(at, 4)
-    :le64(at) | :be64(at) => @inner(at, 8)
+  View { ..self, span: try field.inner_span_of(@span) }
+}
+
+spec fn Field.inner_span_of(self, record: Span) -> Span? {
+  match self {
+    :fixed(_) => inner_span(record, 0, 0)
+    :u8(at) => inner_span(record, at, 1)
+    :le16(at) | :be16(at) => inner_span(record, at, 2)
+    :le32(at) | :be32(at) => inner_span(record, at, 4)
+    :le64(at) | :be64(at) => inner_span(record, at, 8)
   }
 }
 
