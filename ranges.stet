@@ -183,31 +183,43 @@ pub fn RangeSet.add(edit self, span: Span) {
   }
 }
 
-// Adds places that the table has room for. A run may only fit once a later one has joined two
-// ranges, so those that don't fit at first are left for a second pass.
+// Places that fit together are added in two passes over their runs, since a run may only fit once a
+// later one has joined two ranges.
+pub type Pass = those_that_fit | the_rest
+
+// Adds places that the table has room for.
 pub fn RangeSet.add_all(edit self, places: Places) {
   spec all = places.positions()
 
   proved require @count_with_all(all) <= @capacity()
   claim @is_union_with_all(old self, all)
 
+  spec earlier = self
+  @add_runs(places, :those_that_fit, proof_only(earlier))
+  @add_runs(places, :the_rest, proof_only(earlier))
+}
+
+// Makes one pass for a call of `add_all` that began at `earlier`.
+inline fn RangeSet.add_runs(edit self, places: Places, pass: Pass, earlier: ProofOnly<RangeSet>) {
+  spec all = places.positions()
+
+  proved require earlier.count_with_all(all) <= earlier.capacity() and @is_on_the_way(earlier, all)
+  proved require pass is :those_that_fit or @has_joined_up(all, SpecSet())
+  claim @is_on_the_way(earlier, all) and @has_joined_up(all, SpecSet())
+  claim if pass is :the_rest { @is_union_with_all(earlier, all) }
+
   var rest = places
   while rest.next_run() is some(run) {
-    invariant @is_on_the_way(old self, all) and is_tail_of(rest.positions(), all)
+    invariant @is_on_the_way(earlier, all) and is_tail_of(rest.positions(), all)
     invariant @has_joined_up(all, rest.positions())
+    invariant if pass is :the_rest {
+      @has_joined_up(all, SpecSet()) and @has_all_but(all, rest.positions())
+    }
+
     decreases rest.left()
 
-    if @has_room_for(run) { @add(run) }
-  }
-
-  rest = places
-  while rest.next_run() is some(run) {
-    invariant @is_on_the_way(old self, all) and is_tail_of(rest.positions(), all)
-    invariant @has_joined_up(all, SpecSet()) and @has_all_but(all, rest.positions())
-    decreases rest.left()
-
-    proof run_fits(self, old self, all, run)
-    @add(run)
+    proof run_fits(self, earlier, all, run)
+    if pass is :the_rest or @has_room_for(run) { @add(run) }
   }
 }
 

@@ -4,7 +4,7 @@
 part of scratch
 
 import ./places { Places }
-import ./ranges { is_tail_of }
+import ./ranges { Pass, is_tail_of }
 import ./readonce { Message, has_fetched_no_byte_twice }
 
 // Fetches those of a message's bytes that aren't saved yet.
@@ -49,20 +49,19 @@ pub fn Scratch.save_all(edit self, places: Places) {
   if @count_all_missing(places) > @bytes.spare() { fail Error.out_of_scratch(:bytes) }
   if not @saved.has_room_for_all(places) { fail Error.out_of_scratch(:ranges) }
 
-  // As in `RangeSet.add_all`, a run may only fit once a later one has joined two ranges.
   spec earlier = self
-  @save_runs(places, proof_only(earlier))
-  @save_runs(places, proof_only(earlier))
+  @save_runs(places, :those_that_fit, proof_only(earlier))
+  @save_runs(places, :the_rest, proof_only(earlier))
 }
 
-// Saves each run that the table has room for now. It's a pass of a read that began at `earlier`.
-fn Scratch.save_runs(edit self, places: Places, earlier: ProofOnly<Scratch>) {
+// Makes one pass for a call of `save_all` that began at `earlier`.
+fn Scratch.save_runs(edit self, places: Places, pass: Pass, earlier: ProofOnly<Scratch>) {
   spec all = places.positions()
-  spec was_joined_up = (old @saved).has_joined_up(all, SpecSet())
 
   proved require earlier.refusal_to_save_all(all) is none and @is_saving(earlier, all)
+  proved require pass is :those_that_fit or @saved.has_joined_up(all, SpecSet())
   claim succeeds and @is_saving(earlier, all) and @saved.has_joined_up(all, SpecSet())
-  claim if was_joined_up { @has_saved_all(earlier, all) }
+  claim if pass is :the_rest { @has_saved_all(earlier, all) }
   claim fetched_once_among(old self, self, all)
   claim @keeps_bytes_of(old self) and @has_fetched_all_saved_since(old self)
   claim before Memory.fetch(at, into) { (old self).may_fetch(all, at, into.size) }
@@ -72,7 +71,7 @@ fn Scratch.save_runs(edit self, places: Places, earlier: ProofOnly<Scratch>) {
   while rest.next_run() is some(run) {
     invariant identical(before, rest.positions()) and is_tail_of(before, all)
     invariant @is_saving(earlier, all) and @saved.has_joined_up(all, before)
-    invariant if was_joined_up {
+    invariant if pass is :the_rest {
       @saved.has_joined_up(all, SpecSet()) and @saved.has_all_but(all, before)
     }
 
@@ -83,7 +82,7 @@ fn Scratch.save_runs(edit self, places: Places, earlier: ProofOnly<Scratch>) {
     proof ranges.run_is_whole(all, before, run, rest.positions())
     proof run_is_taken(self, earlier, all, run)
     spec was = @saved
-    if @has_range_for(run) { _ = @save(run) }
+    if pass is :the_rest or @has_range_for(run) { _ = @save(run) }
     proof ranges.run_joins_up(@saved, was, all, before, run, rest.positions())
     spec before = rest.positions()
   }
