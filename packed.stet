@@ -1,6 +1,6 @@
 // A list of bytes in a fixed space, where an insertion or a removal is quick if it's at the end, or
-// near the last one that wasn't. It's a gap buffer, whose free space is split between a hole that
-// follows the edits and the slots after the last byte.
+// near the last one that wasn't. Its free space is split between a hole that follows the edits and
+// the slots after the last byte.
 
 // Widening the hole moves about this many bytes for each slot that it gains. A wider hole would
 // need that less often, but bytes that cross a narrow one land where the cache already is.
