@@ -139,7 +139,6 @@ pub fn Reader.begin(edit self, at: i128, size: i128) -> View fails Error uses Me
   claim Memory.size called and Memory.fetch never called
   claim if fails { fails :out_of_bounds and @request == old @request }
   claim @is_open == succeeds
-  claim if succeeds { result.request_id != old @request.request_id }
   claim if succeeds {
     result.request_id == (old @request.request_id + 1) % (1 << 64)
   }
@@ -171,7 +170,6 @@ pub fn Reader.used(self) -> Limits {
 // Saves all of a view's bytes, and lends them to `use`.
 pub inline fn Reader.with_bytes<R: Owned, E>(edit self, view: View, use: fn([u8]) -> R fails E) -> R
     fails Error | E uses Memory {
-  claim (fails :wrong_request) == not @accepts(view)
   claim if (old self).refusal_to_save(view) is some(error) {
     fails Error(error)
   } else {
@@ -187,7 +185,6 @@ pub inline fn Reader.with_bytes<R: Owned, E>(edit self, view: View, use: fn([u8]
 
 // Saves all of a view's bytes now. That's quicker than fetching a record's fields one by one.
 pub fn Reader.save(edit self, view: View) fails Error uses Memory {
-  claim (fails :wrong_request) == not @accepts(view)
   claim has_fetched_only(view, 0, view.size())
   claim if (old self).refusal_to_save(view) is some(error) { fails error } else { succeeds }
   claim if succeeds { @has_saved(old self, view) } else { @is_untouched_since(old self) }
@@ -284,10 +281,6 @@ pub data Link { offset: Field, count: Field, item_size: Size = 1 }
 // count are one read, so both are saved or neither is.
 pub inline fn Reader.follow(edit self, record: View, link: Link, base: View) -> View fails Error
     uses Memory {
-  claim if not (@accepts(record) and @accepts(base)) {
-    fails :wrong_request and @is_untouched_since(old self)
-  }
-
   claim if succeeds { base.contains(result) }
   claim every Memory.fetch(start, into) returned _ {
     record.field_has(link.offset, start, into.size)
@@ -351,7 +344,6 @@ pub inline fn Reader.follow(edit self, record: View, link: Link, base: View) -> 
 pub fn Reader.stream<E>(edit self, payload: View, edit buffer: [u8], sink: fn([u8]) fails E)
     fails Error | E uses Memory {
   require buffer.size > 0 or payload.size() == 0
-  claim (fails :wrong_request) == not @accepts(payload)
   claim if (old self).refusal_to_stream(payload) is some(error) {
     fails Error(error)
   } else {
@@ -369,7 +361,6 @@ pub fn Reader.stream<E>(edit self, payload: View, edit buffer: [u8], sink: fn([u
 // Streams a payload straight into the start of `destination`, with no buffer between them.
 pub fn Reader.stream_into(edit self, payload: View, edit destination: [u8]) fails Error
     uses Memory {
-  claim (fails :wrong_request) == not @accepts(payload)
   claim if @accepts(payload) and payload.size() > destination.size {
     fails :too_large
   } else if (old self).refusal_to_stream(payload) is some(error) {

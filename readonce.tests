@@ -269,10 +269,9 @@ test "a payload that's refused leaves its destination alone" {
   expect destination == [99, 99, 99, 99]
 }
 
-test "each failure says what went wrong" {
+// tests/failures.tests checks the texts of the other two.
+test "a failure says what went wrong" {
   expect "{Error.out_of_bounds}" == "an offset or a size in the request is out of bounds"
   expect "{Error.out_of_scratch(:payloads)}".ends_with("than Limits.payloads")
-  expect "{Error.already_streamed}".ends_with("streamed or given back, or streams one twice")
-  expect "{Error.too_large}".starts_with("a payload or a message is too large for its destination")
   expect "{Error.wrong_request}" == "the view belongs to another request"
 }

@@ -2,8 +2,14 @@
 
 part of readonce
 
-proof fn byte_has_one_value(reader: Reader) {
-  claim every position: Size, a: u8, b: u8 {
+// A byte that's held is saved, and has only one value. `read_two_messages` needs the second claim,
+// and so would importers' proofs like it. They may call this lemma, so it keeps its name.
+pub proof fn held_byte_is_saved(reader: Reader) {
+  claim every position: Int, byte: u8 {
+    if reader.holds(position, byte) { reader.is_saved(position) }
+  }
+
+  claim every position: Int, a: u8, b: u8 {
     if reader.holds(position, a) and reader.holds(position, b) { a == b }
   }
 }
@@ -18,7 +24,7 @@ proof fn field_has_one_value(reader: Reader, record: View, field: Field, a: u64,
 
   match field {
     :fixed(_) => {}
-    :u8(_) => byte_has_one_value(reader)
+    :u8(at) => bytes_have_one_value(reader, record.start() + at, [u8(a)], [u8(b)])
     :le16(at) =>
       bytes_have_one_value(reader, record.start() + at, u16(a).le_bytes(), u16(b).le_bytes())
     :le32(at) =>
@@ -72,15 +78,5 @@ pub proof fn link_has_one_value(
     if record.bytes_of(link.count) is some(part) {
       number_has_one_value(reader, part, link.count, b, count)
     }
-  }
-}
-
-pub proof fn held_byte_is_saved(reader: Reader) {
-  claim every position: Int, byte: u8 {
-    if reader.holds(position, byte) { reader.is_saved(position) }
-  }
-
-  claim every position: Int, a: u8, b: u8 {
-    if reader.holds(position, a) and reader.holds(position, b) { a == b }
   }
 }
