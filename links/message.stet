@@ -19,6 +19,7 @@ fn Reader.link_numbers_in_message(edit self, record: Message, link: Link) -> (u6
   claim has_fetched_only_link(record, link)
   claim @keeps_bytes_of(old self) and @fetched_once_since(old self)
   claim @has_fetched_all_saved_since(old self) and @has_limits_of(old self)
+  claim before Memory.fetch(start, into) { (old self).may_fetch(start, into.size) }
 
   @check_in_request(record.request)
   offset = record.field_part(link.offset)
