@@ -126,6 +126,8 @@ pub fn Places.next_span(edit self, limit: Size = position_limit) -> Span? {
 
   while not @by_place.is_empty() and @by_place[0].within(@window).is_empty() {
     invariant is_by_place(@by_place) and @by_place.size <= (old @by_place).size
+
+    // A piece that's skipped has none of the places.
     invariant every position: Int { @times(position) == (old self).times(position) }
 
     @by_place = @by_place[1..]

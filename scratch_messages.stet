@@ -233,8 +233,12 @@ fn Scratch.gather_message(self, message: Message, at: Size, edit out: [u8]) {
   var done = 0
   while done < out.size {
     invariant 0 <= done <= out.size
+
+    // `out` is right as far as `done`, and only those bytes have been fetched.
     invariant @is_source_of_message(message, at, out[..done])
     invariant @fetched_between(message, at, at + done)
+
+    // Only a byte that the message repeats could be fetched twice.
     invariant if not @is_repeated_in(message) { has_fetched_no_byte_twice() }
 
     piece = message.span_at(at + done)
