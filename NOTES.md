@@ -20,7 +20,6 @@ None.
 - Empty pieces count against a room's capacity, and joining no pieces is refused while no request is open.
 - If a sink fails, all of its payload counts as streamed, even the part that it never got.
 - A simulated client's `write` doesn't change what `as_seen` gives for a byte until that byte is first fetched, or `start_request` is called.
-- A fetch can't fail, so the shared memory mustn't shrink or be unmapped during a request.
 - If several failures apply to a call, it gives the first in this order, whichever field or piece they come from:
   - A read or a stream: `out_of_bounds`, `wrong_request`, `too_large`, `already_streamed`, the limit on bytes, and the limit on ranges or payloads.
   - `follow`: `wrong_request` for its record or its base, `out_of_bounds` for a field outside its record, `already_streamed`, the limit on bytes, and the limit on ranges.

@@ -1,9 +1,20 @@
 # readonce
-Stable views of a request in memory that its sender can still change. A service that checks a length there and then reads it again may get another value. A `Reader` saves each byte when it's first used and answers later reads from the saved copy, so what was checked stays true. It copies only the bytes that you ask for, into scratch space of a fixed size, and streams bulk payloads once without saving them.
+readonce is a Stet package for a service that reads requests from memory that their sender can still change. If such a service checks a length and then reads it again, it may get another value. This package's `Reader` saves each byte when it's first used and answers later reads from the saved copy, so what was checked stays true. It copies only the bytes that you ask for, into scratch space of a fixed size, and streams bulk payloads once without saving them.
 
-Add the package with `stet add PATH/TO/readonce local/readonce`.
+## Reading a request
+Make a project and add the package to it. `PATH/TO/readonce` is the folder that holds this page.
+
+```sh
+stet new hello tool empty
+cd hello
+stet add PATH/TO/readonce local/readonce
+```
+
+Replace its src/main.stet with this service, which checks the size of a request's name, reads the name and streams the payload:
 
 ```stet
+// src/main.stet
+
 import local/readonce { Link, Memory, Reader }
 import local/readonce/simulated { Client }
 
@@ -29,10 +40,30 @@ fn main() {
 
   // This client inverts each byte as soon as it has been fetched.
   with Memory = Client(concat([[u8(2), 3], "log...payload"]), :inverts) {
-    serve(edit reader, 0, 15)  // Prints "log", and then "7 bytes".
+    serve(edit reader, 0, 15)
   }
 }
 ```
+
+Run it. It prints `log` and then `7 bytes`, although the client changed the name's size as soon as it had been checked.
+
+```sh
+stet run src/main.stet
+```
+
+That client is simulated. [Providing the memory](#providing-the-memory) shows how to use real shared memory.
+
+## What you can rely on
+**These rules are proved,** for any bytes that the client supplies and any series of calls:
+- No byte is fetched twice in a request, and none is fetched that you didn't ask for.
+- Any two reads in a request agree about the bytes that they share, so the offset that you checked is the one that's followed.
+- Nothing is read from outside the request or the record that you name, and no request sees another's bytes.
+- A read or a stream is refused only for the reasons that this page gives. One that runs out of scratch space has fetched nothing and changed nothing.
+
+The proofs are about one Reader, so keep the same one for all of a client's requests. They don't cover your own closures, or the code that provides the memory. The failures' messages, the simulated client and a few details of streaming are only tested. Nothing about speed is proved, and **a client that chooses the order of your reads can make a request slow** if your limits are large. [What's proved](#whats-proved), [What's only tested](#whats-only-tested) and [Speed](#speed) have the details.
+
+## The calls
+A `View` says where a record, a field or a payload is, and holds no bytes. A `Reader` reads through it.
 
 | Call | What it does |
 |-|-|
@@ -48,6 +79,8 @@ fn main() {
 | `reader.give_back(view)` | Frees the room of a record that you've finished with. |
 | `reader.used()` | Says how much of each limit the request is using. |
 
+`Limits.bytes` is how many different bytes may be saved at a time, and `Limits.ranges` is how many separate ranges those may form. `Limits.payloads` is how many separate payloads may be streamed. Ranges that touch or overlap count as one, and so do payloads.
+
 A call fails with `:out_of_bounds`, `:out_of_scratch(limit)`, `:already_streamed`, `:too_large` or `:wrong_request`. **Read fields before you stream,** since a byte that was streamed without being saved can't be had again.
 
 `follow` takes a link's offset and count as one read, so it saves both or neither. The limits are judged on what would be saved once both are: a byte that they share counts once, and a fixed number counts for nothing.
@@ -57,7 +90,7 @@ A call that's refused fetches nothing and changes nothing, with two exceptions:
 - A link that leads outside its base fails with `:out_of_bounds` after its fields have been read. They stay saved, since they can't be fetched again.
 
 ## Walking a batch
-What you read keeps its room until the request ends, or until you give it back. To handle any number of records with the default limits, give each one back whole before you go on to the next, forward or backward.
+What you read keeps its room until the request ends, or until you give it back. To handle any number of records with the default limits, give each one back whole before you go on to the next, forward or backward. This example and the next one each run as the src/main.stet of the project above.
 
 ```stet
 import local/readonce { Memory, Reader }
@@ -156,7 +189,7 @@ fn main() {
 Each call is one read or one payload, and is taken or refused whole. The limits count places in the shared memory once all of the call is done, so a byte in two pieces counts once, and pieces that touch there count as one range or payload. Pieces that lie apart each need one, so **set `Limits.payloads` for as many as you accept.** A payload that holds the same unsaved byte twice fails with `:already_streamed`, and streams once that byte is saved. A message ends with its request.
 
 ## Providing the memory
-Implement the `Memory` port, whose `size()` says how much is shared and whose `fetch(at, edit into)` copies bytes out. Keep the same provider for a whole request, and don't fetch from it yourself.
+Implement the `Memory` port, whose `size()` says how much is shared and whose `fetch(at, edit into)` copies bytes out. The Reader needs no other access. Keep the same provider for a whole request, and don't fetch from it yourself. A fetch can't fail, so the memory mustn't shrink or be unmapped during a request.
 
 ### From a host
 Real shared memory usually belongs to a host, such as a C program that calls your service as a library. A host can't provide the port of a package that you've added, and the build fails with `no-provider`. So declare a port of your own for the host, and pass `Memory`'s calls on to it. The package needn't be trusted for that.
@@ -246,7 +279,9 @@ To try your own service, use `simulated.Client`, which changes its bytes between
 demo/ is an upload service, beside a careless one that the client fools. Build it with `stet build demo/main.stet -o tmp/demo`.
 
 ## What's proved
-These hold for any bytes that the client supplies, and any series of calls, including calls that fail. The laws about whole requests are in proved.stet, and each call's own claims are in readonce.stet and messages.stet.
+These hold for any bytes that the client supplies, and any series of calls, including calls that fail. The laws about whole requests are in laws/, and each call's own claims are in readonce.stet and messages.stet. `stet prove --thorough` proves them all.
+
+### For views
 - **Once.** No byte is fetched twice in a request, and none is fetched from outside it.
 - **Stable.** Each byte that you read was fetched from its place during this request, and keeps that value until the next one, or until you give it back, after which it's refused. So two reads agree about the bytes that they share, and no request sees another's.
 - **Streams.** `stream` passes on its whole payload in order, unless the sink fails, and `stream_into` copies all of it and writes nothing past it. Each byte is the saved one if there is one, and otherwise is just what was fetched.
@@ -260,7 +295,8 @@ These hold for any bytes that the client supplies, and any series of calls, incl
 - **Giving back.** It fetches nothing, frees exactly the view's saved bytes, and leaves every other saved byte with its value. It's refused exactly when the view is the wrong request's or a limit would be passed, as described above. Giving back the same view again, at any time in that request, succeeds and frees nothing.
 - **Batches.** You can walk any number of records that lie end to end, forward or backward, saving fields of each and giving it back before the next. No call is refused, if the limits allow one payload, and each record's saved fields fit the limits after every read.
 
-For messages, these are proved too. **Once**, **Stable**, **Old views** and **Clean failure** hold for any mix of calls on views and messages, however the pieces overlap, and even for a message that's empty.
+### For messages
+**Once**, **Stable**, **Old views** and **Clean failure** hold for any mix of calls on views and messages, however the pieces overlap, and even for a message that's empty. These are proved too:
 - **End to end.** A message is its pieces' bytes, in the order given, and `part` and `rest` succeed exactly when they stay inside it. Joining fetches nothing, leaves the Reader alone, and is refused exactly as described above, with its room unchanged.
 - **The same bytes.** A number, or what `read_message` copies, is the bytes that are saved at its places, so it agrees with every other read of them. `read_message` and `stream_message_into` write nothing past the message's size.
 - **Streams.** `stream_message` passes on its whole payload in order, unless the sink fails, and each chunk but the last fills the buffer. All of the payload counts as streamed either way. Each byte that's streamed is the saved one if there is one, and otherwise is just what was fetched.
@@ -269,7 +305,7 @@ For messages, these are proved too. **Once**, **Stable**, **Old views** and **Cl
 - **Whole or not at all.** A call is refused exactly when it's out of bounds, has the wrong request's message, doesn't fit its destination, needs a byte that was streamed or given back, would stream one twice, or would pass a limit once all of it is done. Its failure is the first of those that applies, except that a link's request is checked before its bounds.
 - **No crash.** Joining, narrowing, reading and streaming a message never panic, hang or allocate.
 
-The proofs stop here:
+### Where the proofs stop
 - **What fits is served** and **Batches** are proved for a request that does nothing else, and reads its fields with `save`. A number is refused just when saving it would be. Anything else, such as a header or an earlier payload, shares the limits and may get a later call refused, as **No needless refusal** and **Giving back** describe.
 - **No crash** covers the calls that follow a successful `begin`. While no request is open, it's proved that no view or message is accepted, and tested that the refusal doesn't crash.
 - Your provider and your closures are your own. They may panic, hang or allocate, and mustn't fetch from `Memory` themselves. Calls that take a closure are proved for the closures in this package, which include a sink that fails. If your closure fails with one of the package's errors, as `view.part` can, that isn't a refusal, and its bytes have been fetched.
@@ -281,13 +317,19 @@ Your own claims can build on the package's, as those in slow/importer.sh do. `mu
 ## What's only tested
 - `stream`'s chunks fill its buffer. Neither it nor `stream_message` fetches any more once its sink has failed.
 - A new Room's message is refused.
-- All that's said below about time. test/layouts.sh gives each of about 80 large walks and reads of names a second of CPU time.
+- Large walks, reads of names and messages don't take long, as [Speed](#speed) describes.
 - `with_bytes` passes on its closure's failure, and keeps the bytes saved.
-- The failures' messages, the simulated client and the demo.
+- The failures' messages name their causes, and the simulated client and the demo do as this page says.
 
-tests/view_model.tests and tests/message_model.tests also compare every call with a plain version, under a client that scrambles its memory. test/hosts.sh copies hosts/ to a new project, and races its service against another process, on real shared memory. test/readme.sh runs this page's examples and steps in new projects. test/importer.sh and slow/importer.sh add the package to a new project, and prove a service's claims there.
+`stet test --thorough --scripts` runs the tests. tests/view_model.tests and tests/message_model.tests also compare every call with a plain version, under a client that scrambles its memory. test/hosts.sh copies hosts/ to a new project, and races its service against another process, on real shared memory. test/readme.sh runs this page's examples and steps in new projects. test/importer.sh and slow/importer.sh add the package to a new project, and prove a service's claims there. Run the second by hand, since it's slow.
 
 ## Speed
+None of this is proved. Each part says whether a test checks it, it was only measured, or it was worked out from the code.
+
+### What a test checks
+test/layouts.sh gives each of 79 large walks and reads of names a second of CPU time, which work that grew with the square of their size wouldn't meet. They go forward and backward, with a saved table before, between or after their records, and some are saved whole first. tests/large.tests joins, reads and streams 200,000 shuffled pieces, within a test's usual time limit. No other test is about time.
+
+### What was only measured
 These are the best times of bench/main.stet on one x86-64 core, from a build by `stet build bench/main.stet -o tmp/bench`.
 
 | Work | Time |
@@ -303,14 +345,19 @@ These are the best times of bench/main.stet on one x86-64 core, from a build by 
 | The same 1 MiB in 4,096 pieces, or in 65,536 | 0.32 ms, or 6.5 ms |
 | Reading a message's saved field again | 40 ns, or 190 ns if it crosses pieces |
 
-**Walking records, or reading names, that lie end to end takes time in step with the request's size,** if you keep the default number of ranges. That holds forward or backward, wherever a saved table lies, and whether or not you saved them first. A million records beside a table of 2 MiB take 0.1 s, and 600,000 names from last to first take 0.05 s.
+Of the requests in test/layouts.sh, a million records beside a table of 2 MiB took 0.1 s, and 600,000 names from last to first took 0.05 s.
+
+### What was worked out
+These rules come from reading the code. The tests above try them only at their own sizes.
+
+**Walking records, or reading names, that lie end to end takes time in step with the request's size,** if you keep the default number of ranges. That holds forward or backward, wherever a saved table lies, and whether or not you saved them first.
 
 Joining n pieces sorts them, so that and a call on all of them each take time that grows as n log n. A call that touches at most 16 pieces, as a number or a link always does, finds them in log n. One that touches more looks at all n, even on a narrow part.
 
 ### Orders that stay slow
-**At worst, a request's time grows with its number of steps, times how much it holds.** Each call is a step, and so is each separate range, payload or piece that it covers. What it holds is its saved bytes, its ranges, its payloads and the pieces of the message in use. That's because they're kept in order, so a step may have to move all of them. It happens when reads or views that you give back jump to and fro across much that's saved, and when you read, stream or give back among very many separate ranges or payloads.
+**At worst, a request's time grows with its number of steps, times how much it holds.** That rule was worked out too. Each call is a step, and so is each separate range, payload or piece that it covers. What it holds is its saved bytes, its ranges, its payloads and the pieces of the message in use. That's because they're kept in order, so a step may have to move all of them. It happens when reads or views that you give back jump to and fro across much that's saved, and when you read, stream or give back among very many separate ranges or payloads.
 
-These are the worst times that we measured, by bench/worst.stet. Limits that aren't given are the defaults.
+These are the worst times that we measured, by bench/worst.stet, and no test checks them. Limits that aren't given are the defaults.
 
 | Limits | Work | Time | Each step, once nearly full |
 |-|-|-:|-:|
@@ -324,4 +371,15 @@ These are the worst times that we measured, by bench/worst.stet. Limits that are
 | 262,144 payloads | The same | 60 s, and then 63 s | |
 | 65,536 payloads and pieces | Streaming a shuffled message in parts of 17 pieces | 6.5 s | |
 
-More steps take longer still. Filling 16 MiB a byte at a time is 16 times as many, so expect well over an hour. And the limits don't bound the steps of a service that gives views back. If a client's offsets choose your order, keep the limits near what your requests need, limit how many records and links you accept, and stream what's large. Or `save` the whole area that the links point into first, since reading it again in any order is quick.
+More steps take longer still. Filling 16 MiB a byte at a time is 16 times as many, so expect well over an hour, a figure that was worked out and not measured. And the limits don't bound the steps of a service that gives views back. If a client's offsets choose your order, keep the limits near what your requests need, limit how many records and links you accept, and stream what's large. Or `save` the whole area that the links point into first, since reading it again in any order is quick.
+
+## Where things are
+| Files | What they hold |
+|-|-|
+| readonce.stet, messages.stet, simulated.stet | The calls that you use, with their claims. |
+| links/ | How a link's two fields are read, from a view and from a message. |
+| scratch.stet, scratch_messages.stet | The record of what a request has fetched. Only this module fetches. |
+| ranges.stet, packed.stet, places.stet | Its sets of ranges, its saved bytes, and the places of a message's pieces. |
+| specs/ | The definitions that the calls' claims are written in. |
+| proved.stet, laws/, proofs/ | The laws about whole requests, and the lemmas that proofs need. |
+| tests/, test/, slow/, bench/ | The tests, the scripts that try a built or imported package, and the benchmarks. A module's own tests are beside it. |
